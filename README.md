@@ -1,0 +1,3 @@
+# duct
+
+Develops square-to-round duct adapters into flat sheet metal patterns.

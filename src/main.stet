@@ -1,0 +1,24 @@
+// duct: develops a square-to-round adapter into flat patterns.
+import cli
+import io
+import system
+import ./job { Job }
+
+// Develops a square-to-round duct adapter into flat patterns. Lengths are in millimeters.
+data Options {
+  folder: cli.File,  // where to write the drawings
+  job: Job,
+}
+
+Options is cli.Cli { folder as "FOLDER" }
+
+fn report(exit_code: u8, message: Str) -> u8 {
+  io.report(exit_code, "duct: {system.unquoted_line(message)}")
+}
+
+fn main() -> u8 {
+  options = cli.read<Options>("duct") catch e { return cli.report(e) }
+  if options.job.obstacle() is some(obstacle) { return report(1, obstacle.message) }
+  Console.print(options.job.description())
+  0
+}

@@ -27,6 +27,12 @@ pub table Side | heading: Degrees {
   left         | 180.0
 }
 
+// Returns the side that's this many quarter turns further counterclockwise.
+pub fn Side.plus(self, turns: u8) -> Side { Side.all[(Int(self) + turns) % 4] }
+
+pub fn Side.next(self) -> Side { @plus(1) }
+pub fn Side.previous(self) -> Side { @plus(3) }
+
 fn read_pair(text: Str, separator: Str) -> (F64, F64)? {
   (first, second) = text.cut_text(separator)
   (try first.to_float(), try (try second).to_float())

@@ -27,11 +27,28 @@ pub table Side | heading: Degrees {
   left         | 180.0
 }
 
-// Returns the side that's this many quarter turns further counterclockwise.
-pub fn Side.plus(self, turns: u8) -> Side { Side.all[(Int(self) + turns) % 4] }
+pub table Side.next(self) -> Side {
+  :front => :right
+  :right => :back
+  :back  => :left
+  :left  => :front
+}
 
-pub fn Side.next(self) -> Side { @plus(1) }
-pub fn Side.previous(self) -> Side { @plus(3) }
+pub fn Side.opposite(self) -> Side { @next().next() }
+pub fn Side.previous(self) -> Side { @opposite().next() }
+
+// Returns how many quarter turns counterclockwise the other side is, from 0 to 3.
+pub fn Side.turns_to(self, other: Side) -> Int {
+  if other == self {
+    0
+  } else if other == @next() {
+    1
+  } else if other == @opposite() {
+    2
+  } else {
+    3
+  }
+}
 
 fn read_pair(text: Str, separator: Str) -> (F64, F64)? {
   (first, second) = text.cut_text(separator)

@@ -8,7 +8,7 @@ const max_error = 0.001
 
 pub data Point { solid: Solid, flat: Flat }
 
-pub type FaceKind = flat(Side) | half_flat(SeamEdge) | fan
+pub type FaceKind = flat(Side) | half_flat(SeamEdge) | fan | rect_collar | round_collar | lap
 
 // Its points run counterclockwise, as seen from inside the adapter.
 pub data Face { kind: FaceKind, points: List<Point> } where has_true_lengths(points)

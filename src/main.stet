@@ -3,6 +3,7 @@ import cli
 import io
 import system
 import ./job { Job }
+import ./split { split }
 
 // Develops a square-to-round duct adapter into flat patterns. Lengths are in millimeters.
 data Options {
@@ -19,6 +20,8 @@ fn report(exit_code: u8, message: Str) -> u8 {
 fn main() -> u8 {
   options = cli.read<Options>("duct") catch e { return cli.report(e) }
   if options.job.obstacle() is some(obstacle) { return report(1, obstacle.message) }
+  pieces = split(options.job) catch misfit { return report(1, misfit.message()) }
   Console.print(options.job.description())
+  Console.print(pieces.size.with_noun("piece", "pieces"))
   0
 }

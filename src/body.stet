@@ -63,6 +63,8 @@ fn Strip.advance_rim(edit self, solid: Solid) {
 
 fn Strip.add_triangle(edit self, solid: Solid, kind: FaceKind) -> Point {
   point = unfold(@bottom, @top, solid)
+
+  // allow(slow-guard): each face is meant to be measured on every run, and has few points.
   @faces.push(Face { kind, points: [@bottom, @top, point] })
   if @behind is some(behind) { @bends.push(Bend.between(@bottom, @top, behind, solid)) }
   point

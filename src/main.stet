@@ -2,7 +2,9 @@
 import cli
 import io
 import system
+import ./drawing { draw_piece }
 import ./job { Job }
+import ./output
 import ./split { split }
 
 // Develops a square-to-round duct adapter into flat patterns. Lengths are in millimeters.
@@ -19,9 +21,13 @@ fn report(exit_code: u8, message: Str) -> u8 {
 
 fn main() -> u8 {
   options = cli.read<Options>("duct") catch e { return cli.report(e) }
-  if options.job.obstacle() is some(obstacle) { return report(1, obstacle.message) }
-  pieces = split(options.job) catch misfit { return report(1, misfit.message()) }
-  Console.print(options.job.description())
+  job = options.job
+  if job.obstacle() is some(obstacle) { return report(1, obstacle.message) }
+  pieces = split(job) catch misfit { return report(1, misfit.message()) }
+
+  drawings = List.filled_by(pieces.size, i => draw_piece(job, pieces[i], i + 1, pieces.size))
+  output.save(options.folder.path(), drawings) catch e { return report(3, "{e}") }
+  Console.print(job.description())
   Console.print(pieces.size.with_noun("piece", "pieces"))
   0
 }

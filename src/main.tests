@@ -1,5 +1,5 @@
 // These tests run the real main on a simulated machine.
-import server/scenarios { CommandResult, run_command }
+import server/scenarios { check_concurrent, read_file, run_command, set_disk_fault, write_file }
 
 const plain = "out --rect 400x300 --round 250 --height 300 --thickness 0.8 --sheet 2000x1000"
 
@@ -41,4 +41,49 @@ test "openings that run into each other are refused" with scenarios {
     leaning = run_command("{plain} --height 100 --tilt 30")
     expect leaning.exit_code == 1 and leaning.stderr.contains("leans into the rectangle")
   })
+}
+
+fn piece_titles() -> List<Text> {
+  [1, 2, 3, 4].filter_map(number => {
+    drawing = try read_file("out/piece-{number}.svg")
+    copy (try drawing.cut_text("<title>").1).cut('<').0
+  })
+}
+
+test "a job replaces all of the last one's pieces, and nothing else" with scenarios {
+  with_tool(() => {
+    expect run_command("{plain} --sheet 500x450").exit_code == 0
+    expect piece_titles().size == 4
+    write_file("out/notes.txt", "keep")
+    expect run_command("{plain} --round 200").exit_code == 0
+    expect piece_titles() == ["400x300 to Ø200, height 300, 0.8 mm metal: piece 1 of 1"]
+    expect read_file("out/notes.txt") == "keep"
+  })
+}
+
+test "a job that's refused leaves the folder alone" with scenarios {
+  with_tool(() => {
+    expect run_command(plain).exit_code == 0
+    before = piece_titles()
+    result = run_command("{plain} --round 200 --sheet 100x100")
+    expect result.exit_code == 1 and result.stderr.contains("the sheet is too small")
+    expect piece_titles() == before
+  })
+}
+
+test "a failing disk never leaves pieces of two jobs" with scenarios {
+  operations = each(0..30)
+  with_tool(() => {
+    expect run_command("{plain} --sheet 500x450").exit_code == 0
+    set_disk_fault(:error_after(operations), optional: true)
+    result = run_command("{plain} --round 200 --sheet 1000x500")
+    set_disk_fault(:ok)
+    new_pieces = piece_titles().count(title => title.contains("Ø200"))
+    expect new_pieces == 0 or new_pieces == piece_titles().size
+    expect result.exit_code == 3 or result.exit_code == 0 and new_pieces == 2
+  })
+}
+
+test "two jobs at once in one folder act as if one ran after the other" with scenarios {
+  with_tool(() => check_concurrent("{plain} --sheet 1000x500", "{plain} --round 200"))
 }

@@ -1,0 +1,174 @@
+// Draws a piece at full size, as it's seen from inside the adapter.
+import markup
+import ./faces { Bend, Face }
+import ./geometry { Flat, short }
+import ./job { Job }
+import ./measures { Side }
+import ./pattern { Flap }
+import ./seams { Letter }
+import ./split { Piece }
+import ./svg
+
+const margin = 10.0
+const footer_width = 220.0
+const footer_height = 36.0
+const max_label_size = 6.0
+const max_letter_size = 30.0
+
+// Each kind of line is in a group of its own, so that a cutter can be given just the outline.
+pub fn draw_piece(job: Job, piece: Piece, number: Int, count: Int) -> Html {
+  name = "piece {number} of {count}"
+  var layers = Layers {}
+  body = piece.pattern.body
+  for i, bend in body.bends { layers.add_body_bend(piece, bend, body.faces[i..i + 2]) }
+  for flap in piece.pattern.flaps { layers.add_flap(piece, flap) }
+  for i, face in body.faces {
+    layers.add_face(piece, face, if i == 0 { [name, "inside"] } else { [] })
+  }
+
+  size = piece.placement.size
+  width = svg.number(max(size.x, footer_width) + 2.0 * margin)
+  height = svg.number(size.y + footer_height + 2.0 * margin)
+  outline = svg.points(piece.pattern.outline.map(point => on_page(piece, point)))
+  """
+    <svg xmlns="http://www.w3.org/2000/svg" width="{width}mm" height="{height}mm" viewBox="0 0 {width} {height}" font-family="sans-serif" stroke-width="0.3">
+    <title>{job.description()}: {name}</title>
+    <g id="cut" fill="none" stroke="black" stroke-width="0.5" stroke-linejoin="round">
+    <polygon points="{outline}"/>
+    </g>
+    <g id="bend-up" stroke="#1558c0" stroke-dasharray="6 2">
+    {layers.up}</g>
+    <g id="bend-down" stroke="#c02a1a" stroke-dasharray="4 1 1 1">
+    {layers.down}</g>
+    <g id="marks" stroke="#18803a">
+    {layers.marks}</g>
+    <g id="angles" text-anchor="middle" fill="#333">
+    {layers.angles}</g>
+    <g id="letters" text-anchor="middle" font-weight="bold" fill="#18803a">
+    {layers.letters}</g>
+    <g id="names" text-anchor="middle" fill="#555">
+    {layers.names}</g>
+    {footer(job, name, size.y + 2.0 * margin)}
+    </svg>
+
+    """
+}
+
+// The page's y runs down, so it's reversed here. Otherwise the pattern would be a mirror image.
+fn on_page(piece: Piece, point: Flat) -> Flat {
+  placed = piece.placement.apply(point)
+  Flat { x: margin + placed.x, y: margin + piece.placement.size.y - placed.y }
+}
+
+fn corners_on_page(piece: Piece, face: Face) -> List<Flat> {
+  face.points.map(point => on_page(piece, point.flat))
+}
+
+type Layers {
+  up: Html = "",
+  down: Html = "",
+  marks: Html = "",
+  angles: Html = "",
+  letters: Html = "",
+  names: Html = "",
+}
+
+// Small angles get a second decimal, since a fine tolerance makes many of them.
+fn marked_degrees(bend: Bend) -> F64 {
+  degrees = bend.angle.to_degrees()
+  degrees.round_to(if degrees.abs() < 2.0 { 2 } else { 1 })
+}
+
+fn angle_text(bend: Bend) -> Text {
+  degrees = marked_degrees(bend)
+  if degrees > 0.0 { "UP {degrees}°" } else if degrees < 0.0 { "DOWN {-degrees}°" } else { "0°" }
+}
+
+fn Layers.add_line(edit self, bend: Bend, from: Flat, to: Flat) {
+  degrees = marked_degrees(bend)
+  edit layer = if degrees > 0.0 { @up } else if degrees < 0.0 { @down } else { @marks }
+  layer.add(svg.line(from, to))
+}
+
+// The label goes near the round opening, where the lines are farthest apart, in the narrower of the
+// two triangles beside the bend. It sits against its own line.
+fn Layers.add_body_bend(edit self, piece: Piece, bend: Bend, beside: [Face]) {
+  (from, to) = (on_page(piece, bend.from.flat), on_page(piece, bend.to.flat))
+  @add_line(bend, from, to)
+
+  length = (to - from).length()
+  along = (to - from) / length
+  room = beside
+      .map(face => {
+        [a, b, c] = corners_on_page(piece, face) else panic("a body is made of triangles")
+        (b - a).cross(c - a).abs() / length
+      })
+      .min_by(width => width)
+    else panic("a bend has two faces")
+  text = "{angle_text(bend)} · {short(length)}"
+  size = min(min(max_label_size, 0.45 * room), 0.35 * length / svg.width_per_size(text))
+  center = to - along * size * (svg.width_per_size(text) / 2.0 + 1.0)
+  @angles.add(svg.label(text, center + along.perpendicular() * size * 0.6, size, along))
+}
+
+fn Layers.add_flap(edit self, piece: Piece, flap: Flap) {
+  (from, to) = (on_page(piece, flap.bend.from.flat), on_page(piece, flap.bend.to.flat))
+  @add_line(flap.bend, from, to)
+
+  length = (to - from).length()
+  text = match flap.face.kind {
+    :lap => "LAP"
+    :round_collar => angle_text(flap.bend)
+    else => "{angle_text(flap.bend)} · {short(length)}"
+  }
+
+  along = if length > flap.depth { to - from } else { (to - from).perpendicular() }
+  room =
+    min(0.5 * min(length, flap.depth), 0.85 * max(length, flap.depth) / svg.width_per_size(text))
+  corners = corners_on_page(piece, flap.face)
+  var center = Flat.zero()
+  for corner in corners { center += corner / F64(corners.size) }
+  label = svg.label(text, center, min(max_label_size, room), along)
+  if flap.face.kind is :lap { @names.add(label) } else { @angles.add(label) }
+}
+
+// Names a flat's side, and letters its seam if it has one, within the largest circle that it holds.
+fn Layers.add_face(edit self, piece: Piece, face: Face, notes: [Text]) {
+  (side, letter): (Side, Letter?) = match face.kind {
+    :flat(side) => (side, none)
+    :half_flat(seam) => (seam.side, seam.letter)
+    else => return
+  }
+
+  [a, b, c] = corners_on_page(piece, face) else panic("a flat is a triangle")
+  (opposite_a, opposite_b, opposite_c) = ((b - c).length(), (a - c).length(), (a - b).length())
+  perimeter = opposite_a + opposite_b + opposite_c
+  center = (a * opposite_a + b * opposite_b + c * opposite_c) / perimeter
+  size = min(max_letter_size, 0.7 * (b - a).cross(c - a).abs() / perimeter)
+  below = Flat { x: 0.0, y: size }
+
+  if letter is some(seam) {
+    @letters.add(svg.label(seam.capital(), center - below * 0.5, size))
+  }
+
+  @names.add(svg.label(side.name.upper_ascii(), center + below * 0.2, size * 0.3))
+  for i, note in notes {
+    @names.add(svg.label(note, center + below * (0.55 + 0.3 * F64(i)), size * 0.24))
+  }
+}
+
+fn footer(job: Job, name: Str, top: F64) -> Html {
+  description = job.description()
+  size = min(4.0, footer_width / svg.width_per_size(description))
+  """
+    <g id="footer" transform="translate({margin} {svg.number(top)})" font-size="4">
+    <text y="4" font-size="5" font-weight="bold">Inside face of {name}</text>
+    <text y="10" font-size="{svg.number(size)}">{description}</text>
+    <path d="M0 15h12" stroke="black" stroke-width="0.5"/><text x="14" y="16.5">cut</text>
+    <path d="M30 15h14" stroke="#1558c0" stroke-dasharray="6 2"/><text x="46" y="16.5">bend up, toward you</text>
+    <path d="M96 15h14" stroke="#c02a1a" stroke-dasharray="4 1 1 1"/><text x="112" y="16.5">bend down</text>
+    <path d="M144 15h12" stroke="#18803a"/><text x="158" y="16.5">mark, don't bend</text>
+    <path d="M0 22v4h100v-4" fill="none" stroke="black"/><text x="104" y="26">100 mm: check this on a print</text>
+    </g>
+    """
+}

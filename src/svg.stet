@@ -1,0 +1,35 @@
+// Small parts of an SVG file. Points here are on the page, where y is down.
+import markup
+import ./geometry { Flat, short }
+
+// Patterns are in millimeters, so this keeps a micron.
+pub fn number(value: F64) -> Text { short(value, 3) }
+
+pub fn points(corners: [Flat]) -> Text {
+  corners.map(corner => "{number(corner.x)},{number(corner.y)}").join(" ")
+}
+
+pub fn line(from: Flat, to: Flat) -> Html {
+  """
+    <line x1="{number(from.x)}" y1="{number(from.y)}" x2="{number(to.x)}" y2="{number(to.y)}"/>
+
+    """
+}
+
+// Writes text whose capitals are centered on `center`, parallel to `along` and never upside down.
+pub fn label(text: Str, center: Flat, size: F64, along: Flat = Flat { x: 1.0, y: 0.0 }) -> Html {
+  degrees = (along.y.atan2(along.x).to_degrees() + 90.0).floor_mod(180.0) - 90.0
+  transform = "translate({number(center.x)} {number(center.y)}) rotate({short(degrees)})"
+  """
+    <text transform="{transform}" y="{number(size * 0.36)}" font-size="{number(size)}">{text}</text>
+
+    """
+}
+
+// Returns about how wide a label is for each unit of its size.
+pub fn width_per_size(text: Str) -> F64 { 0.62 * F64(text.char_count()) }
+
+test "a label that points left is turned to be read" {
+  expect label("A<", Flat { x: 1.0, y: 2.0 }, 10.0, Flat { x: -1.0, y: -1.0 }).text()
+    == `<text transform="translate(1 2) rotate(45)" y="3.6" font-size="10">A&lt;</text>` + "\n"
+}

@@ -1,0 +1,203 @@
+// These tests do what a worker would: they cut along the outline, fold, and measure the result.
+import arrays
+import math { pi }
+import ./geometry { Solid }
+import ./measures { Heading, Offset, Rectangle }
+import ./pattern { Pattern }
+import ./polygon { Bounds, crosses_itself }
+import ./samples { Dials, plain_job, skewed_job }
+import ./seams { Plan }
+import ./split { split }
+import ./surface { Surface }
+
+// A positive angle folds toward the viewer, for whom y is up.
+data Crease { from: Flat, to: Flat, angle: F64 }
+
+// Returns where each point of the outline ends up. A crease joins two of them, and turns those
+// between. The creases with the fewest between go first, so each is still flat when it's folded.
+fn fold(outline: [Flat], creases: [Crease]) -> List<Solid> {
+  index = Map.of_pairs(List.filled_by(outline.size, i => (svg.points([outline[i]]), i)))
+  hinges = creases.map(crease => {
+    a = index.get(svg.points([crease.from])) else panic("a crease starts off the outline")
+    b = index.get(svg.points([crease.to])) else panic("a crease ends off the outline")
+    (min(a, b), max(a, b), crease.angle)
+  })
+
+  var twice_area = 0.0
+  for i, point in outline { twice_area += point.cross(outline[(i + 1) % outline.size]) }
+
+  var points = outline.map(point => Solid.of(point, 0.0))
+  for (first, last, lift) in hinges.sorted_by(hinge => hinge.1 - hinge.0) {
+    origin = points[first]
+    axis = (points[last] - origin).normalize_or_zero()
+    angle = if twice_area < 0.0 { lift } else { -lift }
+    for edit point in points[first + 1..last] {
+      arm = point - origin
+      point = origin
+        + arm * angle.cos()
+        + axis.cross(arm) * angle.sin()
+        + axis * axis.dot(arm) * (1.0 - angle.cos())
+    }
+  }
+
+  points
+}
+
+// Moves and turns the points to a standard position, without mirroring them.
+fn aligned(points: [Solid], anchors: [Int; 3]) -> List<Solid> {
+  origin = points[anchors[0]]
+  x = (points[anchors[1]] - origin).normalize_or_zero()
+  z = x.cross(points[anchors[2]] - origin).normalize_or_zero()
+  points.map(point => {
+    Solid {
+      x: (point - origin).dot(x),
+      y: (point - origin).dot(z.cross(x)),
+      z: (point - origin).dot(z),
+    }
+  })
+}
+
+// Returns how far the worst point of a folded outline is from its place on the adapter.
+fn worst_miss(pattern: Pattern, folded: [Solid]) -> F64 {
+  points = pattern.faces().flat_map(face => face.points)
+  wanted = pattern.outline.map(flat => {
+    (points.first_where(point => point.flat == flat) else panic("a stray point")).solid
+  })
+
+  anchors = arrays.map([0, 1, 2], i => {
+    pattern.outline.find(pattern.body.faces[0].points[i].flat) else panic("an inner point")
+  })
+
+  (have, want) = (aligned(folded, anchors), aligned(wanted, anchors))
+  var worst = 0.0
+  for i, point in have { worst = max(worst, (point - want[i]).length()) }
+  worst
+}
+
+test "the offset and the tilt go the way that the help says" {
+  job = Job {
+    ..plain_job(),
+    offset: Offset { right: 30.0, back: 40.0 },
+    tilt: 30.0,
+    toward: Heading { degrees: 90.0 },
+  }
+
+  expect job.center() == Solid { x: 30.0, y: 40.0, z: 300.0 }
+  expect (job.axis() - Solid { x: 0.0, y: 0.5, z: 0.75.sqrt() }).length() < 1e-12
+}
+
+test "any piece folds into its part of the adapter" (dials: Dials, plan: Plan) {
+  job = dials.job() else return
+  for span in plan.spans() {
+    pattern = Pattern(job, Surface(job), span)
+    creases = (pattern.body.bends + pattern.flaps.map(flap => flap.bend)).map(bend => {
+      Crease { from: bend.from.flat, to: bend.to.flat, angle: bend.angle }
+    })
+
+    expect worst_miss(pattern, fold(pattern.outline, creases)) < 1e-5
+  }
+}
+
+fn between(text: Str, start: Str, end: Str) -> Text {
+  rest = text.cut_text(start).1 else panic("there's no {start}")
+  copy rest.cut_text(end).0
+}
+
+fn number_between(text: Str, start: Str, end: Str) -> F64 {
+  between(text, start, end).to_float() else panic("there's no number after {start}")
+}
+
+// Returns the elements in one of a drawing's groups.
+fn group(drawing: Str, id: Str) -> List<Text> {
+  between(drawing, "<g id=\"{id}\"", "\n</g>").lines()[1..].map(line => copy line)
+}
+
+// A page's y runs down, and this turns it up, as the viewer sees it.
+fn read_point(text: Str, separator: Str) -> Flat {
+  (x, some(y)) = text.cut_text(separator) else panic("{text} isn't a point")
+  Flat { x: x.to_float() else panic("bad x"), y: -(y.to_float() else panic("bad y")) }
+}
+
+fn read_outline(drawing: Str) -> List<Flat> {
+  between(drawing, `<polygon points="`, `"`).words().map(pair => read_point(pair, ","))
+}
+
+fn Crease.distance_to(self, point: Flat) -> F64 {
+  line = @to - @from
+  (
+    @from + line * ((point - @from).dot(line) / line.length_squared()).clamp(0.0, 1.0) - point
+  ).length()
+}
+
+// Each bend's way comes from the style of its line, and its angle from the label beside it.
+fn read_creases(drawing: Str) -> List<Crease> {
+  var lines = List<Crease>()
+  for (id, way) in [("bend-up", 1.0), ("bend-down", -1.0), ("marks", 0.0)] {
+    for line in group(drawing, id) {
+      lines.push(Crease {
+        from: read_point(between(line, `x1="`, `" x2`), `" y1="`),
+        to: read_point(between(line, `x2="`, `"/>`), `" y2="`),
+        angle: way,
+      })
+    }
+  }
+
+  group(drawing, "angles").map(label => {
+    center = read_point(between(label, "translate(", ")"), " ")
+    line = lines.min_by(line => line.distance_to(center)) else panic("there are no lines")
+    if label.contains("·") {
+      expect number_between(label, "· ", "<").is_near((line.to - line.from).length(), 0.052)
+    }
+
+    word = if line.angle > 0.0 { ">UP " } else if line.angle < 0.0 { ">DOWN " } else { ">" }
+    Crease { ..line, angle: line.angle * number_between(label, word, "°") * pi / 180.0 }
+  })
+}
+
+fn drawings(job: Job) -> List<(Piece, Text)> {
+  pieces = split(job)
+  pieces.map(piece => (piece, draw_piece(job, piece, 1, pieces.size).xml()))
+}
+
+// Labels are rounded to a tenth of a degree, and over fifty bends that adds up to a few
+// millimeters.
+test "a drawing that's folded by its labels makes the adapter, and its mirror image doesn't" {
+  (width, depth, count) = each((2000.0, 1000.0, 1), (1000.0, 500.0, 2), (560.0, 480.0, 4))
+  all = drawings(Job { ..skewed_job(), sheet: Rectangle { width, depth } })
+  expect all.size == count
+  for (piece, drawing) in all {
+    folded = fold(read_outline(drawing), read_creases(drawing))
+    expect worst_miss(piece.pattern, folded) < 3.0
+    expect worst_miss(piece.pattern, folded.map(point => Solid { ..point, z: -point.z })) > 100.0
+  }
+}
+
+test "a drawing is full size, fits the sheet, and has every length right" (dials: Dials) {
+  job = dials.job() else return
+  for (piece, drawing) in drawings(job) catch _ { return } {
+    (width, height) = (between(drawing, ` width="`, `mm"`), between(drawing, ` height="`, `mm"`))
+    expect between(drawing, `viewBox="`, `"`) == "0 0 {width} {height}"
+
+    outline = read_outline(drawing)
+    size = Bounds.of(outline).size()
+    expect size.x <= job.sheet.width + 0.001 and size.y <= job.sheet.depth + 0.001
+    expect not crosses_itself(outline)
+    for face in piece.pattern.faces() {
+      drawn =
+        face.points.map(point => outline[piece.pattern.outline.find(point.flat) else panic("lost")])
+      for i, a in face.points {
+        for j, b in face.points {
+          expect (drawn[i] - drawn[j]).length().is_near((a.solid - b.solid).length(), 0.002)
+        }
+      }
+    }
+  }
+}
+
+test "the drawings show two letters and one lap for each seam" (dials: Dials) {
+  all = drawings(dials.job() else return) catch _ { return }
+  letters =
+    all.flat_map(((_, drawing)) => group(drawing, "letters").map(text => between(text, ">", "<")))
+  expect letters.sorted().join("") == "AABBCCDD"[..2 * all.size]
+  expect all.sum(((_, drawing)) => drawing.count(">LAP<")) == all.size
+}

@@ -49,6 +49,8 @@ pub fn Job.corner(self, side: Side) -> Solid {
   }
 }
 
+pub fn Job.middle(self, side: Side) -> Solid { (@corner(side.previous()) + @corner(side)) / 2.0 }
+
 pub fn Job.center(self) -> Solid { Solid { x: @offset.right, y: @offset.back, z: @height } }
 
 // Returns the unit vector along the round duct, away from the adapter.

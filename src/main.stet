@@ -6,6 +6,7 @@ import ./drawing { draw_piece }
 import ./job { Job }
 import ./output
 import ./split { split }
+import ./view { draw_view }
 
 // Develops a square-to-round duct adapter into flat patterns. Lengths are in millimeters.
 data Options {
@@ -26,7 +27,10 @@ fn main() -> u8 {
   pieces = split(job) catch misfit { return report(1, misfit.message()) }
 
   drawings = List.filled_by(pieces.size, i => draw_piece(job, pieces[i], i + 1, pieces.size))
-  output.save(options.folder.path(), drawings) catch e { return report(3, "{e}") }
+  output.save(options.folder.path(), drawings, draw_view(job, pieces)) catch e {
+    return report(3, "{e}")
+  }
+
   Console.print(job.description())
   Console.print(pieces.size.with_noun("piece", "pieces"))
   0

@@ -57,6 +57,7 @@ test "a job replaces all of the last one's pieces, and nothing else" with scenar
     write_file("out/notes.txt", "keep")
     expect run_command("{plain} --round 200").exit_code == 0
     expect piece_titles() == ["400x300 to Ø200, height 300, 0.8 mm metal: piece 1 of 1"]
+    expect (read_file("out/view.svg") else "").contains("Ø200")
     expect read_file("out/notes.txt") == "keep"
   })
 }
@@ -80,6 +81,7 @@ test "a failing disk never leaves pieces of two jobs" with scenarios {
     set_disk_fault(:ok)
     new_pieces = piece_titles().count(title => title.contains("Ø200"))
     expect new_pieces == 0 or new_pieces == piece_titles().size
+    if read_file("out/view.svg") is some(view) { expect view.contains("Ø200") == (new_pieces > 0) }
     expect result.exit_code == 3 or result.exit_code == 0 and new_pieces == 2
   })
 }

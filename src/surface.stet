@@ -32,11 +32,10 @@ pub fn Surface.new(job: Job) -> Surface {
     to = circle.apex_angle(job, side.next())
     sweep = (to - from).floor_mod(tau)
     steps = (sweep / step_limit(job)).ceil().to_int() else panic("the sweep is finite")
-    corner = job.corner(side)
     Quarter {
-      start: (job.corner(side.previous()) + corner) / 2.0,
-      corner,
-      end: (corner + job.corner(side.next())) / 2.0,
+      start: job.middle(side),
+      corner: job.corner(side),
+      end: job.middle(side.next()),
       rim: List.filled_by(steps, i => circle.at(from + sweep * F64(i) / F64(steps)))
         + [circle.at(to)],
     }

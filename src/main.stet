@@ -6,6 +6,7 @@ import ./drawing { draw_piece }
 import ./job { Job }
 import ./output
 import ./split { split }
+import ./summary { summary }
 import ./view { draw_view }
 
 // Develops a square-to-round duct adapter into flat patterns. Lengths are in millimeters.
@@ -31,7 +32,6 @@ fn main() -> u8 {
     return report(3, "{e}")
   }
 
-  Console.print(job.description())
-  Console.print(pieces.size.with_noun("piece", "pieces"))
+  for line in summary(job, pieces) { Console.print(line) }
   0
 }

@@ -5,11 +5,18 @@ const plain = "out --rect 400x300 --round 250 --height 300 --thickness 0.8 --she
 
 fn with_tool(scene: fn()) { scenarios.run(main, autostart: false, scene) }
 
-test "the job is read from the command line" with scenarios {
+test "the summary repeats the job, and lists the files" with scenarios {
   with_tool(() => {
-    expect run_command("{plain} --offset -50,20 --tilt 15 --toward back").stdout.starts_with(
-      "400x300 to Ø250, height 300, offset -50,20, tilt 15° toward back, 0.8 mm metal\n"
-    )
+    result = run_command("{plain} --offset 120,-45 --tilt 20 --toward back --sheet 1000x600")
+    expect result.exit_code == 0 and result.stderr == ""
+    expect result.stdout == """
+      400x300 to Ø250, height 300, offset 120,-45, tilt 20° toward back, 0.8 mm metal
+      2 pieces for a 1000x600 sheet
+        piece-1.svg  700x394.4, 29 bends, from A (front) to B (back, lap)
+        piece-2.svg  601.4x496.2, 29 bends, from B (back) to A (front, lap)
+        view.svg     the finished adapter
+
+      """
   })
 }
 

@@ -1,0 +1,50 @@
+// What's printed once the drawings are saved.
+import ./faces { FaceKind }
+import ./geometry { short }
+import ./job { Job }
+import ./output { piece_file, view_file }
+import ./seams { SeamEdge }
+import ./split { Piece }
+
+pub fn summary(job: Job, pieces: [Piece]) -> List<Text> {
+  var lines: List<Text> = [
+    job.description(),
+    "{pieces.size.with_noun("piece", "pieces")} for a {job.sheet} sheet",
+  ]
+  for i, piece in pieces {
+    size = "{short(piece.placement.size.x)}x{short(piece.placement.size.y)}"
+    span = piece.pattern.span
+    bends = piece.pattern.body.bends.size
+    lines.push(
+      "  {piece_file(i + 1)}  {size}, {bends} bends, from {edge_text(span.start)} to {edge_text(span.end)}"
+    )
+  }
+
+  lines.push("  {view_file}     the finished adapter")
+  lines + notes(job, pieces)
+}
+
+fn edge_text(edge: SeamEdge) -> Text {
+  "{edge.letter.capital()} ({edge.side.name}{if edge.has_lap { ", lap" } else { "" }})"
+}
+
+// Says where the pattern had no room for all that was asked for.
+fn notes(job: Job, pieces: [Piece]) -> List<Text> {
+  flaps = pieces.flat_map(piece => piece.pattern.flaps)
+  var lines = List<Text>()
+  for (kind, name, wanted) in [
+    (FaceKind.lap, "a lap", job.lap),
+    (FaceKind.rect_collar, "a rectangular collar", job.rect_collar),
+    (FaceKind.round_collar, "a tab of the round collar", job.round_collar),
+  ] {
+    least =
+      flaps.filter(flap => flap.face.kind == kind).min_by(flap => flap.depth)?.depth else continue
+    if least < wanted {
+      lines.push(
+        "note: {name} has room for only {short(least, 2)} of its {wanted} mm, and comes to a point"
+      )
+    }
+  }
+
+  lines
+}

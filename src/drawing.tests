@@ -2,7 +2,7 @@
 import arrays
 import math { pi }
 import ./geometry { Solid }
-import ./measures { Heading, Offset, Rectangle }
+import ./measures { Heading, Length, Offset, Rectangle, Tilt }
 import ./pattern { Pattern }
 import ./polygon { Bounds, crosses_itself }
 import ./samples { Dials, plain_job, skewed_job }
@@ -200,4 +200,40 @@ test "the drawings show two letters and one lap for each seam" (dials: Dials) {
     all.flat_map(((_, drawing)) => group(drawing, "letters").map(text => between(text, ">", "<")))
   expect letters.sorted().join("") == "AABBCCDD"[..2 * all.size]
   expect all.sum(((_, drawing)) => drawing.count(">LAP<")) == all.size
+}
+
+table Scale | length: Length {
+  least     | 0.01
+  tiny      | 0.7
+  usual     | 230.0
+  huge      | 9000.0
+  most      | 100_000.0
+}
+
+// The finest tolerance is left to test/largest.sh, since it only adds triangles.
+test "the most lopsided jobs are drawn or refused" (
+  scales: [Scale; 8],
+  tilt: Tilt,
+  toward: Heading,
+) {
+  job = Job {
+    rect: Rectangle { width: scales[0].length, depth: scales[1].length },
+    round: scales[2].length,
+    height: scales[3].length,
+    offset: Offset { right: scales[4].length, back: 0.0 },
+    tilt,
+    toward,
+    thickness: 0.01,
+    sheet: Rectangle { width: 100_000.0, depth: 100_000.0 },
+    rect_collar: scales[5].length,
+    round_collar: scales[6].length,
+    lap: scales[7].length,
+    tolerance: 100.0,
+  }
+
+  if job.obstacle() is not none { return }
+  for (piece, drawing) in drawings(job) catch _ { return } {
+    expect read_outline(drawing).all(point => point.is_finite())
+    expect piece.pattern.body.bends.all(bend => bend.angle > -1e-6)
+  }
 }

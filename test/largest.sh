@@ -1,0 +1,20 @@
+#!/bin/sh
+# The largest round opening at the finest tolerance makes the most triangles. On this sheet, the
+# search has to rule out every plan with one or two pieces as well.
+set -eu
+
+"$PROGRAM" out --rect 60000x60000 --round 100000 --height 30000 --thickness 1 \
+  --sheet 100000x100000 --tolerance 0.01 > summary
+grep -q '^4 pieces' summary
+
+# The only lines under 100 mm are the folds of the round collar. As drawn, they have to add up to the
+# circumference at the middle of the metal.
+cat out/piece-*.svg | awk -F '"' '
+  /^<line / {
+    length_mm = sqrt(($6 - $2) ^ 2 + ($8 - $4) ^ 2)
+    if (length_mm < 100) total += length_mm
+  }
+  END {
+    error = total - 100001 * atan2(0, -1)
+    if (error < -0.01 || error > 0.01) { print "the round opening is off by " error " mm"; exit 1 }
+  }'

@@ -11,6 +11,9 @@
 - **Is the round collar a separate band?** Taken as no, since the spec counts one, two or four
   pieces. It's a row of tabs on the pieces themselves.
 - **What is the tolerance?** The spec gives no figure. It's 0.5 mm unless the user gives another.
+- **How much tilt has to be possible?** Only convex adapters are made. A job is refused unless each
+  opening clears the other's plane by the metal's thickness, so the round opening can't be sunk
+  behind a corner of the rectangle.
 
 ## Rules that must always hold
 1. Every line on my pattern is as long as it is on the finished piece, within the tolerance. So is
@@ -21,3 +24,22 @@
 5. Each seam has exactly one lap and two matching letters.
 6. The pieces make up the whole adapter, with nothing missing and nothing twice.
 7. My output folder never holds patterns from two different jobs.
+
+## Other rules
+- Patterns are developed at the middle of the metal's thickness, with sharp bends. There's no further
+  allowance for a bend's radius.
+- Lengths are from 0.01 to 100,000 mm, since beyond that the arithmetic can't keep a micron.
+- The round opening is a polygon inside the true circle, with at least 24 edges. The tolerance limits
+  how much shorter its whole perimeter is.
+- Among plans with the fewest pieces, even halves come before a quarter and three quarters, then the
+  shortest seams, and then one lap on each piece.
+- Seams are lettered from A, counterclockwise from the front as seen from above.
+- A piece may reach the sheet's very edge. The SVG's page is larger than the piece, by a 10 mm margin
+  and a footer.
+- A lap is mitered at 45° or less, and stops at the collars, whose ends butt together.
+- Collars that would need the same metal are mitered, which leaves a notch to seal. That happens
+  between round tabs where the adapter narrows, and at the rectangle's corners where it flares.
+- A lap or a collar that has no room for its full depth comes to a point, and the summary says so.
+- Angles are marked to 0.1°, or to 0.01° below 2°.
+- A refused job leaves the folder as it was. If the sheet is too small, the message names a size
+  that's enough, though it may not be the smallest.

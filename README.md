@@ -1,3 +1,67 @@
 # duct
 
-Develops square-to-round duct adapters into flat sheet metal patterns.
+Develops an offset, tilted square-to-round duct adapter into flat sheet metal patterns. It divides
+the surface into narrow triangles, lays them flat at their true lengths, and writes a full-size SVG
+for each piece, with bend lines, angles, collars and seam laps, and a small view of the finished
+adapter. It makes one piece if that fits your sheet, or else two, or else four.
+
+## Running it
+Build it with `stet build`, which writes tmp/main. Then name a folder for the drawings:
+
+    tmp/main tmp/hood --rect 400x300 --round 250 --height 300 --offset 120,-45 \
+      --tilt 20 --toward back --thickness 0.8 --sheet 1000x600
+
+    400x300 to Ø250, height 300, offset 120,-45, tilt 20° toward back, 0.8 mm metal
+    2 pieces for a 1000x600 sheet
+      piece-1.svg  700x394.4, 29 bends, from A (front) to B (back, lap)
+      piece-2.svg  601.4x496.2, 29 bends, from B (back) to A (front, lap)
+      view.svg     the finished adapter
+
+Measure in millimeters, with the rectangle lying on the bench and the round opening above it.
+
+| Option | What it gives | Default |
+|-|-|-|
+| `--rect WIDTHxDEPTH` | inside size of the rectangle: left to right, and front to back | |
+| `--round MM` | inside diameter of the round opening | |
+| `--height MM` | from the rectangle up to the round's center, without collars | |
+| `--offset RIGHT,BACK` | from the rectangle's center to the round's | 0,0 |
+| `--tilt DEGREES` | how far the round duct leans from upright, up to 90 | 0 |
+| `--toward SIDE` | `front`, `right`, `back`, `left`, or degrees: 0 is right, and 90 is back | right |
+| `--thickness MM` | of the metal | |
+| `--sheet LENGTHxWIDTH` | the sheet that each piece has to fit | |
+| `--rect-collar MM`, `--round-collar MM` | depth of each collar, or 0 for none | 25 |
+| `--lap MM` | width of each seam's lap | 12 |
+| `--tolerance MM` | how far any length may be off. A finer one makes more bends | 0.5 |
+
+A run replaces the folder's piece-1.svg to piece-4.svg and view.svg. It exits with 1 if the adapter
+can't be made, with 2 for a wrong option, and with 3 if the drawings can't be saved.
+
+## Reading a pattern
+The drawing shows the **inside** of the adapter. Print it at 100%, and check the 100 mm bar.
+- Cut the black outline, which is alone in the SVG group `cut`.
+- Bend blue lines up, toward you, and red lines down. `UP 7.1° · 338.7` means a bend of 7.1° from
+  flat, on a line that's 338.7 mm long.
+- Green lines are only marks. Put each `LAP` inside the edge that has the same letter, with that
+  edge on the green line.
+
+## What's proved, and what isn't
+**Proved**
+- In every plan of seams, each seam has two edges with the same letter, which no other seam has, and
+  exactly one of them has a lap. Each quarter of the adapter is in exactly one piece. Drawing those
+  laps, letters and quarters is only tested.
+- The search considers every plan with one, two or four seams in the middles of the sides, and picks
+  one with the fewest pieces among those that pass the test for fitting the sheet. It gives up only
+  if none passes. That test itself, which turns a piece and looks for overlaps, is only tested.
+
+**Checked on every run**
+- Every edge and diagonal of every triangle, collar and lap is as long on the flat as on the
+  adapter, within 0.001 mm. That's before it's written as SVG.
+- Each piece fits the sheet, and its outline doesn't cross itself.
+
+**Only tested**
+- The lengths in the SVG are right, and the round opening's circumference is within the tolerance.
+- Folding a drawing by its labels makes the adapter that was asked for, and not its mirror image.
+- The folder never holds drawings of two jobs, even if the disk fails or two runs share it.
+- The view and the summary.
+
+No pattern has been tried in metal.

@@ -1,5 +1,4 @@
 // These tests do what a worker would: they cut along the outline, fold, and measure the result.
-import arrays
 import math { pi }
 import ./geometry { Solid }
 import ./measures { Heading, Length, Offset, Rectangle, Tilt }
@@ -44,7 +43,7 @@ fn fold(outline: [Flat], creases: [Crease]) -> List<Solid> {
 }
 
 // Moves and turns the points to a standard position, without mirroring them.
-fn aligned(points: [Solid], anchors: [Int; 3]) -> List<Solid> {
+fn aligned(points: [Solid], anchors: [Int]) -> List<Solid> {
   origin = points[anchors[0]]
   x = (points[anchors[1]] - origin).normalize_or_zero()
   z = x.cross(points[anchors[2]] - origin).normalize_or_zero()
@@ -64,8 +63,8 @@ fn worst_miss(pattern: Pattern, folded: [Solid]) -> F64 {
     (points.first_where(point => point.flat == flat) else panic("a stray point")).solid
   })
 
-  anchors = arrays.map([0, 1, 2], i => {
-    pattern.outline.find(pattern.body.faces[0].points[i].flat) else panic("an inner point")
+  anchors = pattern.body.faces[0].points.map(point => {
+    pattern.outline.find(point.flat) else panic("an inner point")
   })
 
   (have, want) = (aligned(folded, anchors), aligned(wanted, anchors))

@@ -6,7 +6,7 @@ import ./job { Job }
 import ./measures { Side }
 import ./pattern { Flap }
 import ./seams { Letter }
-import ./split { Piece }
+import ./piece { Piece }
 import ./svg
 
 const margin = 10.0

@@ -20,6 +20,8 @@ pub data Flap { face: Face, bend: Bend, depth: F64 }
 pub data Pattern { span: Span, body: Body, flaps: List<Flap>, outline: List<Flat> }
 
 pub fn Pattern.new(job: Job, surface: Surface, span: Span) -> Pattern {
+  claim result.span == span
+
   body = Body(surface, span)
   count = body.edges.size
   var flaps = List<Flap>(), outline = List<Flat>()

@@ -9,8 +9,6 @@ pub type Placement { turn: Flat, shift: Flat, pub readonly size: Flat }
 
 pub fn Placement.apply(self, point: Flat) -> Flat { point.rotate(@turn) + @shift }
 
-pub fn Placement.fits(self, sheet: Rectangle) -> Bool { size_fits(@size, sheet) }
-
 fn size_fits(size: Flat, sheet: Rectangle) -> Bool {
   size.x <= sheet.width and size.y <= sheet.depth
 }

@@ -1,3 +1,7 @@
+fn Placement.fits(self, sheet: Rectangle) -> Bool {
+  @size.x <= sheet.width and @size.y <= sheet.depth
+}
+
 fn strip(length: F64, width: F64) -> List<Flat> {
   corners = [(0.0, 0.0), (length, 0.0), (length, width), (0.0, width)]
   corners.map(((x, y)) => Flat { x, y }.rotate(direction(0.3)))

@@ -1,13 +1,12 @@
 // Chooses how many pieces to make, and where the seams go.
 import ./job { Job }
 import ./pattern { Pattern }
+import ./piece { Piece, can_be_cut }
 import ./polygon { crosses_itself }
 import ./geometry { Flat }
 import ./seams { Joint, Plan, Span }
-import ./sheet { Placement, place }
+import ./sheet { place }
 import ./surface { Surface }
-
-pub data Piece { pattern: Pattern, placement: Placement }
 
 // Why even four pieces won't do.
 pub type Misfit = needs_sheet(Flat) | overlaps_itself
@@ -22,30 +21,63 @@ pub fn Misfit.message(self) -> Text {
 
 // Returns the fewest pieces that can each be cut from the job's sheet.
 pub fn split(job: Job) -> List<Piece> {
+  // No plan whose pieces can all be cut has fewer, and the job is refused only if there's none.
+  claim every plan: Plan {
+    if is_allowed(plan) and can_cut(job, Surface(job), plan) {
+      succeeds and result.size <= plan.piece_count()
+    }
+  }
+
+  claim if succeeds { result.size is 1 | 2 | 4 }
+
+  // The pieces are those of one plan, in order, so what `Plan.spans` claims is true of them.
+  claim if succeeds {
+    any plan: Plan { result.map(piece => piece.pattern.span) == plan.spans() }
+  }
+
+  // Each is this job's pattern for its span, and is on this job's sheet.
+  claim if succeeds {
+    every piece in result {
+      identical(piece.pattern, Pattern(job, Surface(job), piece.pattern.span))
+        and identical(piece.sheet, job.sheet)
+    }
+  }
+
   surface = Surface(job)
-  plan = fewest_pieces(plans_by_preference(surface), plan => {
-    plan.spans().all(span => Piece(job, surface, span).can_be_cut(job))
-  }) else fail misfit(job, surface)
+  plan = fewest_pieces(plans_by_preference(surface), plan => can_cut(job, surface, plan))
+    else fail misfit(job, surface)
 
-  plan.spans().map(span => Piece(job, surface, span))
+  pieces = plan.spans().map(span => cut(job, surface, span) else panic("the plan was just tried"))
+  prove pieces.map(piece => piece.pattern.span) == plan.spans()
+  pieces
 }
 
-fn Piece.new(job: Job, surface: Surface, span: Span) -> Piece {
-  pattern = Pattern(job, surface, span)
-  Piece { placement: place(pattern.outline, job.sheet), pattern }
+fn cut(job: Job, surface: Surface, span: Span) -> Piece? {
+  claim if result is some(piece) {
+    piece.pattern.span == span
+      and identical(piece.pattern, Pattern(job, surface, span))
+      and identical(piece.sheet, job.sheet)
+  }
+
+  Piece.on_sheet(Pattern(job, surface, span), job.sheet)
 }
 
-fn Piece.can_be_cut(self, job: Job) -> Bool {
-  @placement.fits(job.sheet) and not crosses_itself(@pattern.outline)
+fn can_cut(job: Job, surface: Surface, plan: Plan) -> Bool {
+  claim result == every span in plan.spans() {
+    outline = Pattern(job, surface, span).outline
+    can_be_cut(outline, place(outline, job.sheet), job.sheet)
+  }
+
+  plan.spans().all(span => cut(job, surface, span) is not none)
 }
 
 fn misfit(job: Job, surface: Surface) -> Misfit {
   plan = Plan { front: :lap_on_end, right: :lap_on_end, back: :lap_on_end, left: :lap_on_end }
   var needed = Flat.zero()
   for span in plan.spans() {
-    piece = Piece(job, surface, span)
-    if crosses_itself(piece.pattern.outline) { return :overlaps_itself }
-    needed = needed.max(piece.placement.size)
+    outline = Pattern(job, surface, span).outline
+    if crosses_itself(outline) { return :overlaps_itself }
+    needed = needed.max(place(outline, job.sheet).size)
   }
 
   :needs_sheet(needed.map(length => length.floor() + 1.0))

@@ -4,7 +4,7 @@ import ./geometry { short }
 import ./job { Job }
 import ./output { piece_file, view_file }
 import ./seams { SeamEdge }
-import ./split { Piece }
+import ./piece { Piece }
 
 pub fn summary(job: Job, pieces: [Piece]) -> List<Text> {
   var lines: List<Text> = [

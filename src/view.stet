@@ -5,7 +5,7 @@ import ./geometry { Flat, Solid, direction, up }
 import ./job { Job }
 import ./measures { Side }
 import ./polygon { Bounds }
-import ./split { Piece }
+import ./piece { Piece }
 import ./svg
 
 const picture_size = 250.0

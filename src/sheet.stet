@@ -4,13 +4,17 @@ import ./geometry { Flat, direction }
 import ./measures { Rectangle }
 import ./polygon { Bounds, Hull }
 
+const max_rounding = 1e-7
+
 // Puts a piece between (0, 0) and `size`.
 pub type Placement { turn: Flat, shift: Flat, pub readonly size: Flat }
 
 pub fn Placement.apply(self, point: Flat) -> Flat { point.rotate(@turn) + @shift }
 
-fn size_fits(size: Flat, sheet: Rectangle) -> Bool {
-  size.x <= sheet.width and size.y <= sheet.depth
+// The hull's size and the turned outline's differ by rounding. So an angle that only just fits
+// mustn't be favored over one that's sure to.
+fn surely_fits(size: Flat, sheet: Rectangle) -> Bool {
+  size.x + max_rounding <= sheet.width and size.y + max_rounding <= sheet.depth
 }
 
 // Returns a placement that fits if there is any, at any angle, and favors one that uses little
@@ -23,7 +27,7 @@ pub fn place(outline: [Flat], sheet: Rectangle) -> Placement {
       y: hull.across(angle + pi / 2.0).dot(direction(angle + pi / 2.0)),
     }
 
-    area = if size_fits(size, sheet) { (size.x * size.y).round() } else { F64.infinity() }
+    area = if surely_fits(size, sheet) { (size.x * size.y).round() } else { F64.infinity() }
     (area, max(size.x / sheet.width, size.y / sheet.depth))
   }) else panic("an outline has edges")
 

@@ -32,3 +32,13 @@ test "a piece fits the tightest sheet at any angle" (points: List<(i8, i8)>, ten
     expect 0.0 <= placed.x <= sheet.width and 0.0 <= placed.y <= sheet.depth
   }
 }
+
+// The sheet is exactly as wide as the piece is when one of its edges is square, so rounding decides
+// whether it fits that way. It mustn't hide another way that fits with room to spare.
+test "a tie at one angle doesn't hide an angle that fits" {
+  (length, height) = (F64(each(100..140)), F64(each(20..30)))
+  corners = [(0.0, 0.0), (length, 0.0), (length, height), (0.0, height)]
+  outline = corners.map(((x, y)) => Flat { x, y }.rotate(direction(0.3)))
+  sheet = Rectangle { width: length, depth: length - 1.0 }
+  expect place(outline, sheet).fits(sheet)
+}

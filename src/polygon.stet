@@ -27,18 +27,76 @@ fn Segment.separates(self, other: Segment) -> Bool {
   leftness(@from, @to, other.from) * leftness(@from, @to, other.to) < 0.0
 }
 
-pub fn crosses_itself(outline: [Flat]) -> Bool {
-  var segments = List.filled_by(outline.size, i => {
-    (from, to) = (outline[i], outline[(i + 1) % outline.size])
-    Segment { from, to, bounds: Bounds.of([from, to]) }
-  })
+fn edge_at(outline: [Flat], i: Int) -> Segment {
+  (from, to) = (outline[i], outline[(i + 1) % outline.size])
+  Segment { from, to, bounds: Bounds { low: from.min(to), high: from.max(to) } }
+}
 
-  segments.sort_by(segment => segment.bounds.low.x)
+spec fn separate_each_other(one: Segment, other: Segment) -> Bool {
+  one.separates(other) and other.separates(one)
+}
+
+spec fn bounds_meet(one: Bounds, other: Bounds) -> Bool {
+  meet_in_x = one.low.x <= other.high.x and other.low.x <= one.high.x
+  meet_in_y = one.low.y <= other.high.y and other.low.y <= one.high.y
+  meet_in_x and meet_in_y
+}
+
+spec fn cross(one: Segment, other: Segment) -> Bool {
+  bounds_meet(one.bounds, other.bounds) and separate_each_other(one, other)
+}
+
+// Edges that only touch don't cross.
+pub fn crosses_itself(outline: [Flat]) -> Bool {
+  // No crossing is missed, and none is made up.
+  claim if not result {
+    every j in 0..outline.size {
+      every i in 0..j { not cross(edge_at(outline, i), edge_at(outline, j)) }
+    }
+  }
+
+  claim if result {
+    any i in 0..outline.size {
+      any j in 0..outline.size {
+        separate_each_other(edge_at(outline, i), edge_at(outline, j))
+      }
+    }
+  }
+
+  segments = List.filled_by(outline.size, i => edge_at(outline, i))
+  has_crossing(segments.sorted_by(segment => segment.bounds.low.x))
+}
+
+// The segments are sorted from left to right. A sort puts NaN last.
+fn has_crossing(segments: [Segment]) -> Bool {
+  proved require every j in 0..segments.size {
+    left = segments[j].bounds.low.x
+    left.is_nan() or every i in 0..j { segments[i].bounds.low.x <= left }
+  }
+
+  claim if not result {
+    every j in 0..segments.size {
+      every i in 0..j { not cross(segments[i], segments[j]) }
+    }
+  }
+
+  claim if result {
+    any one in segments {
+      any other in segments { separate_each_other(one, other) }
+    }
+  }
 
   // Comparing bounds saves time, and also keeps rounding from crossing two parts of a straight
   // line.
   for i, one in segments {
-    for other in segments[i + 1..] {
+    invariant every j in 0..segments.size {
+      every k in 0..min(i, j) { not cross(segments[k], segments[j]) }
+    }
+
+    for j in i + 1..segments.size {
+      invariant every k in i + 1..j { not cross(one, segments[k]) }
+
+      other = segments[j]
       if other.bounds.low.x > one.bounds.high.x { break }
       if other.bounds.low.y > one.bounds.high.y or one.bounds.low.y > other.bounds.high.y {
         continue

@@ -1,9 +1,11 @@
 // These tests do what a worker would: they cut along the outline, fold, and measure the result.
 import math { pi }
 import ./geometry { Solid }
+import ./inspection { inspect }
 import ./measures { Heading, Length, Offset, Rectangle, Tilt }
 import ./pattern { Pattern }
 import ./polygon { Bounds, crosses_itself }
+import ./printout { between, group, number_between, read_outline, read_point }
 import ./samples { Dials, plain_job, skewed_job }
 import ./seams { Plan }
 import ./split { split }
@@ -97,30 +99,6 @@ test "any piece folds into its part of the adapter" (dials: Dials, plan: Plan) {
   }
 }
 
-fn between(text: Str, start: Str, end: Str) -> Text {
-  rest = text.cut_text(start).1 else panic("there's no {start}")
-  copy rest.cut_text(end).0
-}
-
-fn number_between(text: Str, start: Str, end: Str) -> F64 {
-  between(text, start, end).to_float() else panic("there's no number after {start}")
-}
-
-// Returns the elements in one of a drawing's groups.
-fn group(drawing: Str, id: Str) -> List<Text> {
-  between(drawing, "<g id=\"{id}\"", "\n</g>").lines()[1..].map(line => copy line)
-}
-
-// A page's y runs down, and this turns it up, as the viewer sees it.
-fn read_point(text: Str, separator: Str) -> Flat {
-  (x, some(y)) = text.cut_text(separator) else panic("{text} isn't a point")
-  Flat { x: x.to_float() else panic("bad x"), y: -(y.to_float() else panic("bad y")) }
-}
-
-fn read_outline(drawing: Str) -> List<Flat> {
-  between(drawing, `<polygon points="`, `"`).words().map(pair => read_point(pair, ","))
-}
-
 fn Crease.distance_to(self, point: Flat) -> F64 {
   line = @to - @from
   (
@@ -191,6 +169,17 @@ test "a drawing is full size, fits the sheet, and has every length right" (dials
       }
     }
   }
+}
+
+// The sheet is large, so that this tries plans which the search seldom chooses.
+test "the drawings of any plan make the adapter" (dials: Dials, plan: Plan) {
+  if plan.piece_count() == 0 { return }
+  job = Job { ..dials.job() else return, sheet: Rectangle { width: 9000.0, depth: 9000.0 } }
+  pieces =
+    plan.spans().filter_map(span => Piece.on_sheet(Pattern(job, Surface(job), span), job.sheet))
+  if pieces.size < plan.piece_count() { return }
+  drawn = List.filled_by(pieces.size, i => draw_piece(job, pieces[i], i + 1, pieces.size).xml())
+  inspect(job, drawn, pieces)
 }
 
 test "the drawings show two letters and one lap for each seam" (dials: Dials) {

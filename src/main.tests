@@ -1,5 +1,8 @@
 // These tests run the real main on a simulated machine.
 import server/scenarios { check_concurrent, read_file, run_command, set_disk_fault, write_file }
+import ./inspection { inspect }
+import ./measures { Heading, Offset, Rectangle }
+import ./samples { Dials, skewed_job }
 
 const plain = "out --rect 400x300 --round 250 --height 300 --thickness 0.8 --sheet 2000x1000"
 
@@ -17,6 +20,38 @@ test "the summary repeats the job, and lists the files" with scenarios {
         view.svg     the finished adapter
 
       """
+  })
+}
+
+fn options_for(job: Job) -> Text {
+  [
+    "--rect {job.rect.width}x{job.rect.depth} --round {job.round} --height {job.height}",
+    "--offset {job.offset.right},{job.offset.back} --tilt {job.tilt} --toward {job.toward.degrees}",
+    "--thickness {job.thickness} --sheet {job.sheet.width}x{job.sheet.depth}",
+    "--rect-collar {job.rect_collar} --round-collar {job.round_collar} --lap {job.lap}",
+    "--tolerance {job.tolerance}",
+  ].join(" ")
+}
+
+fn saved_drawings() -> List<Text> {
+  [1, 2, 3, 4].filter_map(number => read_file("out/piece-{number}.svg"))
+}
+
+test "the saved drawings make the adapter that was asked for" with scenarios {
+  (width, depth, count) = each((2000.0, 1000.0, 1), (1000.0, 600.0, 2), (560.0, 500.0, 4))
+  job = Job {
+    ..skewed_job(),
+    sheet: Rectangle { width, depth },
+    rect_collar: 30.0,
+    round_collar: 18.0,
+    lap: 9.0,
+    tolerance: 0.3,
+  }
+
+  with_tool(() => {
+    expect run_command("out {options_for(job)}").exit_code == 0
+    expect saved_drawings().size == count
+    inspect(job, saved_drawings(), split(job))
   })
 }
 

@@ -1,4 +1,5 @@
 import ./measures { Rectangle, Side }
+import ./printout { area }
 import ./samples { Dials, plain_job }
 import ./seams { Plan }
 
@@ -83,11 +84,4 @@ test "the outline encloses just the faces" (dials: Dials) {
   }
 
   expect area(pattern.outline).is_near(-faces_area, 0.001)
-}
-
-// This is negative if the points run clockwise.
-fn area(points: [Flat]) -> F64 {
-  var total = 0.0
-  for i, point in points { total += point.cross(points[(i + 1) % points.size]) / 2.0 }
-  total
 }

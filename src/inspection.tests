@@ -1,0 +1,158 @@
+// Checks a job's drawings against what was asked for, as an inspector would.
+//
+// The program only proposes where each point of an outline ends up on the adapter. Everything else
+// is read from the SVG or worked out here from the job's fields, so don't call its geometry.
+import math { tau }
+import ./geometry { Flat, Solid }
+import ./job { Job }
+import ./piece { Piece }
+import ./printout { Label, Printout }
+
+// Coordinates are written to a micron.
+const drawing_error = 0.002
+const arithmetic_error = 1e-6
+
+pub fn inspect(job: Job, drawings: [Text], pieces: [Piece]) {
+  expect drawings.size == pieces.size
+
+  adapter = Adapter.of(job)
+  var panels = List<Panel>()
+  for i, drawing in drawings {
+    printout = Printout.read(drawing)
+    solids = proposed_solids(pieces[i])
+    expect printout.outline.size == solids.size
+    panels.append(printout.panels.map(corners => Panel.of(printout, corners, solids, adapter)))
+  }
+
+  for panel in panels { check_lengths(panel) }
+  check_body(job, adapter, panels)
+}
+
+fn proposed_solids(piece: Piece) -> List<Solid> {
+  points = piece.pattern.faces().flat_map(face => face.points)
+  piece.pattern.outline.map(flat => {
+    (points.first_where(point => point.flat == flat) else panic("a stray point")).solid
+  })
+}
+
+// The two openings, at the middle of the metal.
+data Adapter { half_width: F64, half_depth: F64, center: Solid, axis: Solid, radius: F64 }
+
+fn Adapter.of(job: Job) -> Adapter {
+  (tilt, toward) = (job.tilt.to_radians(), job.toward.degrees.to_radians())
+  Adapter {
+    half_width: job.rect.width / 2.0 + job.thickness / 2.0,
+    half_depth: job.rect.depth / 2.0 + job.thickness / 2.0,
+    center: Solid { x: job.offset.right, y: job.offset.back, z: job.height },
+    axis: Solid { x: tilt.sin() * toward.cos(), y: tilt.sin() * toward.sin(), z: tilt.cos() },
+    radius: job.round / 2.0 + job.thickness / 2.0,
+  }
+}
+
+fn is_zero(length: F64) -> Bool { length.abs() < arithmetic_error }
+
+// Returns the side of the rectangle that a line runs along, if it does.
+fn Adapter.side_of(self, line: Stretch) -> Text? {
+  ends = [line.from, line.to]
+  is_within = ends.all(end => {
+    is_zero(end.z) and is_zero(max(end.x.abs() - @half_width, end.y.abs() - @half_depth))
+  })
+
+  if not is_within { return none }
+  if ends.all(end => is_zero(end.y + @half_depth)) { return "FRONT" }
+  if ends.all(end => is_zero(end.x - @half_width)) { return "RIGHT" }
+  if ends.all(end => is_zero(end.y - @half_depth)) { return "BACK" }
+  if ends.all(end => is_zero(end.x + @half_width)) { return "LEFT" }
+  none
+}
+
+fn Adapter.past_round(self, point: Solid) -> F64 { (point - @center).dot(@axis) }
+
+fn Adapter.is_on_round(self, line: Stretch) -> Bool {
+  [line.from, line.to].all(end => {
+    is_zero(@past_round(end)) and is_zero((end - @center).length() - @radius)
+  })
+}
+
+// An edge of a panel, on the finished adapter.
+data Stretch { from: Solid, to: Solid }
+
+fn Stretch.length(self) -> F64 { (@to - @from).length() }
+
+// Two panels that meet face the same way if they go along their edge in opposite directions.
+fn Stretch.meets(self, other: Stretch) -> Bool {
+  is_zero((@from - other.to).length()) and is_zero((@to - other.from).length())
+}
+
+type Role = body | rect_collar | round_collar | lap
+
+// A part of a drawing that stays flat. Its corners run counterclockwise on the page.
+data Panel { role: Role, drawn: List<Flat>, solid: List<Solid>, labels: List<Label> }
+
+fn Panel.of(printout: Printout, corners: [Int], solids: [Solid], adapter: Adapter) -> Panel {
+  drawn = corners.map(i => printout.outline[i])
+  solid = corners.map(i => solids[i])
+  labels = printout.labels.filter(label => is_inside(label.center, drawn))
+  role: Role = if labels.any(label => label.text == "LAP") {
+    :lap
+  } else if solid.any(point => point.z < -arithmetic_error) {
+    :rect_collar
+  } else if solid.any(point => adapter.past_round(point) > arithmetic_error) {
+    :round_collar
+  } else {
+    :body
+  }
+
+  Panel { role, drawn, solid, labels }
+}
+
+// A ray from a point that's inside crosses an odd number of edges.
+fn is_inside(point: Flat, corners: [Flat]) -> Bool {
+  var is_odd = false
+  for i, a in corners {
+    b = corners[(i + 1) % corners.size]
+    if (a.y > point.y) == (b.y > point.y) { continue }
+    if point.x < a.x + (b.x - a.x) * (point.y - a.y) / (b.y - a.y) { is_odd = not is_odd }
+  }
+
+  is_odd
+}
+
+fn Panel.edges(self) -> List<Stretch> {
+  List.filled_by(@solid.size, i => Stretch { from: @solid[i], to: @solid[(i + 1) % @solid.size] })
+}
+
+// Every edge and diagonal is as long on the page as on the adapter.
+fn check_lengths(panel: Panel) {
+  for i, a in panel.solid {
+    for j, b in panel.solid[..i] {
+      expect (panel.drawn[i] - panel.drawn[j]).length().is_near((a - b).length(), drawing_error)
+    }
+  }
+}
+
+// The body has no gap and no second layer: each edge of a triangle meets just one other, or else
+// is on an opening, and those go once around.
+fn check_body(job: Job, adapter: Adapter, panels: [Panel]) {
+  body = panels.filter(panel => panel.role is :body)
+  expect body.all(panel => panel.solid.size == 3)
+
+  edges = body.flat_map(panel => panel.edges())
+  var around_rect = 0.0, around_round = 0.0, round_edges = 0
+  for edge in edges {
+    neighbors = edges.count(other => other.meets(edge))
+    if adapter.side_of(edge) is not none {
+      around_rect += edge.length()
+      expect neighbors == 0
+    } else if adapter.is_on_round(edge) {
+      around_round += edge.length()
+      round_edges += 1
+      expect neighbors == 0
+    } else {
+      expect neighbors == 1
+    }
+  }
+
+  expect is_zero(around_rect - 4.0 * (adapter.half_width + adapter.half_depth))
+  expect around_round.is_near(tau * adapter.radius, job.tolerance) and round_edges >= 24
+}

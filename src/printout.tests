@@ -1,0 +1,88 @@
+// Reads a drawing back from its SVG, for the tests of other modules.
+import ./geometry { Flat }
+
+pub fn between(text: Str, start: Str, end: Str) -> Text {
+  rest = text.cut_text(start).1 else panic("there's no {start}")
+  copy rest.cut_text(end).0
+}
+
+pub fn number_between(text: Str, start: Str, end: Str) -> F64 {
+  between(text, start, end).to_float() else panic("there's no number after {start}")
+}
+
+// Returns the elements in one of a drawing's groups.
+pub fn group(drawing: Str, id: Str) -> List<Text> {
+  between(drawing, "<g id=\"{id}\"", "\n</g>").lines()[1..].map(line => copy line)
+}
+
+// A page's y runs down, and this turns it up, as the viewer sees it.
+pub fn read_point(text: Str, separator: Str) -> Flat {
+  (x, some(y)) = text.cut_text(separator) else panic("{text} isn't a point")
+  Flat { x: x.to_float() else panic("bad x"), y: -(y.to_float() else panic("bad y")) }
+}
+
+pub fn read_outline(drawing: Str) -> List<Flat> {
+  between(drawing, `<polygon points="`, `"`).words().map(pair => read_point(pair, ","))
+}
+
+// A line across the piece, between two points of its outline. `layer` is the id of its group.
+pub data Line { from: Int, to: Int, layer: Text }
+
+pub data Label { text: Text, center: Flat, layer: Text }
+
+// The lines divide the outline into panels. Each lists its corners counterclockwise, by their
+// places in the outline.
+pub data Printout {
+  outline: List<Flat>,
+  lines: List<Line>,
+  panels: List<List<Int>>,
+  labels: List<Label>,
+}
+
+pub fn Printout.read(drawing: Str) -> Printout {
+  outline = read_outline(drawing)
+  lines = ["bend-up", "bend-down", "marks"].flat_map(layer => {
+    group(drawing, layer).map(line => {
+      from = read_point(between(line, `x1="`, `" x2`), `" y1="`)
+      to = read_point(between(line, `x2="`, `"/>`), `" y2="`)
+      Line {
+        from: outline.find(from) else panic("a line starts off the outline"),
+        to: outline.find(to) else panic("a line ends off the outline"),
+        layer,
+      }
+    })
+  })
+
+  labels = ["angles", "letters", "names"].flat_map(layer => {
+    group(drawing, layer).map(label => {
+      center = read_point(between(label, "translate(", ")"), " ")
+      Label { text: between(label, ">", "<"), center, layer }
+    })
+  })
+
+  Printout { panels: divide(outline, lines), outline, lines, labels }
+}
+
+fn divide(outline: [Flat], lines: [Line]) -> List<List<Int>> {
+  whole = List.filled_by(outline.size, i => i)
+  var panels: List<List<Int>> = [if area(outline) > 0.0 { whole } else { whole.reversed() }]
+  for line in lines {
+    at = panels.find_where(panel => panel.has(line.from) and panel.has(line.to))
+      else panic("two lines cross")
+    panel = panels.swap_remove(at)
+    (some(from), some(to)) = (panel.find(line.from), panel.find(line.to)) else panic("it has both")
+    (first, last) = (min(from, to), max(from, to))
+    panels.push(copy panel[first..last + 1])
+    panels.push(panel[last..] + panel[..first + 1])
+  }
+
+  if panels.any(panel => panel.size < 3) { panic("a line is drawn twice, or along the outline") }
+  panels
+}
+
+// This is negative if the points run clockwise.
+pub fn area(points: [Flat]) -> F64 {
+  var total = 0.0
+  for i, point in points { total += point.cross(points[(i + 1) % points.size]) / 2.0 }
+  total
+}

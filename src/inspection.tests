@@ -21,11 +21,15 @@ pub fn inspect(job: Job, drawings: [Text], pieces: [Piece]) {
     printout = Printout.read(drawing)
     solids = proposed_solids(pieces[i])
     expect printout.outline.size == solids.size
-    panels.append(printout.panels.map(corners => Panel.of(printout, corners, solids, adapter)))
+    own = printout.panels.map(corners => Panel.of(i + 1, printout, corners, solids, adapter))
+    expect own.count(panel => panel.texts("names").has("piece {i + 1} of {pieces.size}")) == 1
+    panels.append(own)
   }
 
   for panel in panels { check_lengths(panel) }
   check_body(job, adapter, panels)
+  check_side_names(adapter, panels)
+  check_seams(panels)
 }
 
 fn proposed_solids(piece: Piece) -> List<Solid> {
@@ -87,9 +91,15 @@ fn Stretch.meets(self, other: Stretch) -> Bool {
 type Role = body | rect_collar | round_collar | lap
 
 // A part of a drawing that stays flat. Its corners run counterclockwise on the page.
-data Panel { role: Role, drawn: List<Flat>, solid: List<Solid>, labels: List<Label> }
+data Panel { piece: Int, role: Role, drawn: List<Flat>, solid: List<Solid>, labels: List<Label> }
 
-fn Panel.of(printout: Printout, corners: [Int], solids: [Solid], adapter: Adapter) -> Panel {
+fn Panel.of(
+  piece: Int,
+  printout: Printout,
+  corners: [Int],
+  solids: [Solid],
+  adapter: Adapter,
+) -> Panel {
   drawn = corners.map(i => printout.outline[i])
   solid = corners.map(i => solids[i])
   labels = printout.labels.filter(label => is_inside(label.center, drawn))
@@ -103,7 +113,7 @@ fn Panel.of(printout: Printout, corners: [Int], solids: [Solid], adapter: Adapte
     :body
   }
 
-  Panel { role, drawn, solid, labels }
+  Panel { piece, role, drawn, solid, labels }
 }
 
 // A ray from a point that's inside crosses an odd number of edges.
@@ -120,6 +130,10 @@ fn is_inside(point: Flat, corners: [Flat]) -> Bool {
 
 fn Panel.edges(self) -> List<Stretch> {
   List.filled_by(@solid.size, i => Stretch { from: @solid[i], to: @solid[(i + 1) % @solid.size] })
+}
+
+fn Panel.texts(self, layer: Str) -> List<Text> {
+  @labels.filter(label => label.layer == layer).map(label => label.text)
 }
 
 // Every edge and diagonal is as long on the page as on the adapter.
@@ -155,4 +169,55 @@ fn check_body(job: Job, adapter: Adapter, panels: [Panel]) {
 
   expect is_zero(around_rect - 4.0 * (adapter.half_width + adapter.half_depth))
   expect around_round.is_near(tau * adapter.radius, job.tolerance) and round_edges >= 24
+}
+
+// Each panel that stands on a side of the rectangle has that side's name, and no other has one.
+fn check_side_names(adapter: Adapter, panels: [Panel]) {
+  for panel in panels {
+    names = panel.texts("names").filter(name => name is "FRONT" | "RIGHT" | "BACK" | "LEFT")
+    sides = panel.edges().filter_map(edge => adapter.side_of(edge))
+    expect names == if panel.role is :body { sides } else { [] }
+  }
+}
+
+// Returns whether the two panels meet on the adapter, and are already joined there on the sheet.
+fn Panel.is_hinged_to(self, other: Panel) -> Bool {
+  @piece == other.piece and @drawn.count(corner => other.drawn.has(corner)) == 2
+}
+
+fn Panel.meets(self, other: Panel) -> Bool {
+  @edges().any(edge => other.edges().any(other_edge => other_edge.meets(edge)))
+}
+
+// A seam is wherever two panels of the body meet on the adapter but not on the sheet. Both have its
+// letter, and just one has a lap there. There are no other letters or laps.
+fn check_seams(panels: [Panel]) {
+  body = panels.filter(panel => panel.role is :body)
+  laps = panels.filter(panel => panel.role is :lap)
+  var seams = List<(F64, Text)>()
+  for i, one in body {
+    for other in body[..i] {
+      if one.is_hinged_to(other) or not one.meets(other) { continue }
+      [letter] = one.texts("letters") else panic("an edge of a seam needs one letter")
+      expect other.texts("letters") == [letter]
+
+      seam = one.edges().first_where(edge => other.edges().any(facing => facing.meets(edge)))
+        else panic("they meet")
+      back = Stretch { from: seam.to, to: seam.from }
+      on_one =
+        laps.count(lap => lap.is_hinged_to(one) and lap.edges().any(edge => edge.meets(seam)))
+      on_other =
+        laps.count(lap => lap.is_hinged_to(other) and lap.edges().any(edge => edge.meets(back)))
+      expect on_one + on_other == 1
+
+      foot = if seam.from.z < seam.to.z { seam.from } else { seam.to }
+      seams.push(((foot.x.atan2(-foot.y) + 0.1).floor_mod(tau), letter))
+    }
+  }
+
+  // The letters go counterclockwise from the front, and there's a seam for each piece.
+  count = panels.map(panel => panel.piece).max() else 0
+  expect seams.sorted_by(seam => seam.0).map(seam => seam.1).join("") == "ABCD"[..count]
+  expect panels.sum(panel => panel.texts("letters").size) == 2 * count
+  expect laps.size == count
 }

@@ -90,24 +90,37 @@ fn Layers.add_line(edit self, bend: Bend, from: Flat, to: Flat) {
   layer.add(svg.line(from, to))
 }
 
-// The label goes near the round opening, where the lines are farthest apart, in the narrower of the
-// two triangles beside the bend. It sits against its own line.
+// How far a triangle reaches out from one of its edges, and how far that is from the edge's end.
+type Room { width: F64, from_end: F64 }
+
+// A slanted triangle's tip is beyond the edge, and only the part that's beside the edge counts.
+fn Room.beside(piece: Piece, bend: Bend, face: Face) -> Room {
+  (from, to) = (on_page(piece, bend.from.flat), on_page(piece, bend.to.flat))
+  tip = corners_on_page(piece, face).first_where(corner => corner != from and corner != to)
+    else panic("a body is made of triangles")
+  length = (to - from).length()
+  along = (to - from) / length
+  tip_from_end = (to - tip).dot(along)
+  from_end = tip_from_end.clamp(0.0, length)
+  overhang = (tip_from_end - from_end).abs()
+  Room { width: (to - tip).cross(along).abs() * length / (length + overhang), from_end }
+}
+
+// The label goes near the round opening, where the lines are farthest apart, and is sized for the
+// narrower of the two triangles beside the bend. It sits against its own line in the first of them,
+// far enough from the end for that triangle to hold it.
 fn Layers.add_body_bend(edit self, piece: Piece, bend: Bend, beside: [Face]) {
   (from, to) = (on_page(piece, bend.from.flat), on_page(piece, bend.to.flat))
   @add_line(bend, from, to)
 
   length = (to - from).length()
   along = (to - from) / length
-  room = beside
-      .map(face => {
-        [a, b, c] = corners_on_page(piece, face) else panic("a body is made of triangles")
-        (b - a).cross(c - a).abs() / length
-      })
-      .min_by(width => width)
-    else panic("a bend has two faces")
+  room = Room.beside(piece, bend, beside[0])
+  width = min(room.width, Room.beside(piece, bend, beside[1]).width)
   text = "{angle_text(bend)} · {short(length)}"
-  size = min(min(max_label_size, 0.45 * room), 0.35 * length / svg.width_per_size(text))
-  center = to - along * size * (svg.width_per_size(text) / 2.0 + 1.0)
+  size = min(min(max_label_size, 0.45 * width), 0.35 * length / svg.width_per_size(text))
+  setback = max(1.0, 1.3 * room.from_end / room.width)
+  center = to - along * size * (svg.width_per_size(text) / 2.0 + setback)
   @angles.add(svg.label(text, center + along.perpendicular() * size * 0.6, size, along))
 }
 

@@ -171,6 +171,10 @@ test "a drawing is full size, fits the sheet, and has every length right" (dials
   }
 }
 
+fn draw_all(job: Job, pieces: [Piece]) -> List<Text> {
+  List.filled_by(pieces.size, i => draw_piece(job, pieces[i], i + 1, pieces.size).xml())
+}
+
 // The sheet is large, so that this tries plans which the search seldom chooses.
 test "the drawings of any plan make the adapter" (dials: Dials, plan: Plan) {
   if plan.piece_count() == 0 { return }
@@ -178,8 +182,20 @@ test "the drawings of any plan make the adapter" (dials: Dials, plan: Plan) {
   pieces =
     plan.spans().filter_map(span => Piece.on_sheet(Pattern(job, Surface(job), span), job.sheet))
   if pieces.size < plan.piece_count() { return }
-  drawn = List.filled_by(pieces.size, i => draw_piece(job, pieces[i], i + 1, pieces.size).xml())
-  inspect(job, drawn, pieces)
+  inspect(job, draw_all(job, pieces), pieces)
+}
+
+// Far offsets make slanted triangles, which have little room at the end of a bend.
+test "each bend's label is beside it on a low adapter with a far offset" {
+  job = Job {
+    ..plain_job(),
+    height: each(40.0, 150.0),
+    offset: Offset { right: each(300.0, 600.0), back: 0.0 },
+    sheet: Rectangle { width: 9000.0, depth: 9000.0 },
+  }
+
+  pieces = split(job)
+  inspect(job, draw_all(job, pieces), pieces)
 }
 
 test "the drawings show two letters and one lap for each seam" (dials: Dials) {

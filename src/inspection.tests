@@ -6,7 +6,7 @@ import math { tau }
 import ./geometry { Flat, Solid }
 import ./job { Job }
 import ./piece { Piece }
-import ./printout { Label, Printout }
+import ./printout { Label, Line, Printout, number_between }
 
 // Coordinates are written to a micron.
 const drawing_error = 0.002
@@ -23,11 +23,14 @@ pub fn inspect(job: Job, drawings: [Text], pieces: [Piece]) {
     expect printout.outline.size == solids.size
     own = printout.panels.map(corners => Panel.of(i + 1, printout, corners, solids, adapter))
     expect own.count(panel => panel.texts("names").has("piece {i + 1} of {pieces.size}")) == 1
+    expect own.sum(panel => panel.labels.size) == printout.labels.size
+    check_bends(printout, own)
     panels.append(own)
   }
 
   for panel in panels { check_lengths(panel) }
   check_body(job, adapter, panels)
+  check_shows_inside(adapter, panels)
   check_side_names(adapter, panels)
   check_seams(panels)
 }
@@ -169,6 +172,67 @@ fn check_body(job: Job, adapter: Adapter, panels: [Panel]) {
 
   expect is_zero(around_rect - 4.0 * (adapter.half_width + adapter.half_depth))
   expect around_round.is_near(tau * adapter.radius, job.tolerance) and round_edges >= 24
+}
+
+// Returns the way that the side of the panel which is drawn faces, on the adapter.
+fn Panel.facing(self) -> Solid {
+  [a, b, c, ..] = @solid else panic("a panel has three corners")
+  last = @solid[@solid.size - 1]
+  (c - a).cross(last - b).normalize() else panic("a panel has an area")
+}
+
+// The adapter is convex, so it holds the point halfway between its openings.
+fn check_shows_inside(adapter: Adapter, panels: [Panel]) {
+  for panel in panels.filter(panel => panel.role is :body) {
+    expect (adapter.center / 2.0 - panel.solid[0]).dot(panel.facing()) > 0.0
+  }
+}
+
+// Returns how far to bend the line between two panels, toward the viewer.
+fn degrees_between(one: Panel, other: Panel) -> F64 {
+  hinge = one.edges().first_where(edge => other.edges().any(facing => facing.meets(edge)))
+    else panic("the panels don't meet")
+  sine = other.facing().cross(one.facing()).dot(hinge.to - hinge.from) / hinge.length()
+  sine.atan2(one.facing().dot(other.facing())).to_degrees()
+}
+
+// A label belongs to the nearest line of the panel that it's on. Each line but a lap's has one, and
+// its style and its label say how it's bent on the adapter.
+fn check_bends(printout: Printout, panels: [Panel]) {
+  var labeled = List<(Line, Text)>()
+  for i, panel in panels {
+    corners = printout.panels[i]
+    lines = printout.lines.filter(line => corners.has(line.from) and corners.has(line.to))
+    for label in panel.labels.filter(label => label.layer == "angles") {
+      line = lines.min_by(line => printout.distance(line, label.center)) else panic("no line")
+      labeled.push((line, label.text))
+    }
+  }
+
+  for line in printout.lines {
+    (from, to) = (printout.outline[line.from], printout.outline[line.to])
+    [one, other] = panels.filter(panel => panel.drawn.has(from) and panel.drawn.has(to))
+      else panic("a line has two sides")
+    degrees = degrees_between(one, other)
+    texts = labeled.filter(pair => pair.0 == line).map(pair => pair.1)
+    if one.role is :lap or other.role is :lap {
+      expect line.layer == "marks" and degrees.abs() < 1e-4 and texts == []
+      continue
+    }
+
+    [text] = texts else panic("a line has the labels {texts}")
+    marked = match line.layer {
+      "bend-up" => number_between(text, "UP ", "°")
+      "bend-down" => -number_between(text, "DOWN ", "°")
+      else => number_between(text, "", "°")
+    }
+
+    expect (marked == 0.0) == (line.layer == "marks")
+    expect marked.is_near(degrees, if degrees.abs() < 2.0 { 0.0051 } else { 0.0501 })
+    if one.role is not :round_collar and other.role is not :round_collar {
+      expect number_between(text, "· ", "<").is_near((to - from).length(), 0.05 + drawing_error)
+    }
+  }
 }
 
 // Each panel that stands on a side of the rectangle has that side's name, and no other has one.

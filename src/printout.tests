@@ -63,6 +63,13 @@ pub fn Printout.read(drawing: Str) -> Printout {
   Printout { panels: divide(outline, lines), outline, lines, labels }
 }
 
+pub fn Printout.distance(self, line: Line, point: Flat) -> F64 {
+  from = @outline[line.from]
+  along = @outline[line.to] - from
+  share = ((point - from).dot(along) / along.length_squared()).clamp(0.0, 1.0)
+  (from + along * share - point).length()
+}
+
 fn divide(outline: [Flat], lines: [Line]) -> List<List<Int>> {
   whole = List.filled_by(outline.size, i => i)
   var panels: List<List<Int>> = [if area(outline) > 0.0 { whole } else { whole.reversed() }]

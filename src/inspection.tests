@@ -33,6 +33,7 @@ pub fn inspect(job: Job, drawings: [Text], pieces: [Piece]) {
   check_shows_inside(adapter, panels)
   check_side_names(adapter, panels)
   check_seams(panels)
+  check_flaps(job, adapter, panels)
 }
 
 fn proposed_solids(piece: Piece) -> List<Solid> {
@@ -284,4 +285,50 @@ fn check_seams(panels: [Panel]) {
   expect seams.sorted_by(seam => seam.0).map(seam => seam.1).join("") == "ABCD"[..count]
   expect panels.sum(panel => panel.texts("letters").size) == 2 * count
   expect laps.size == count
+}
+
+// Each edge of an opening has a collar that runs along its duct, unless none was wanted. Collars
+// and laps are as deep as was asked.
+fn check_flaps(job: Job, adapter: Adapter, panels: [Panel]) {
+  edges = panels.filter(panel => panel.role is :body).flat_map(panel => panel.edges())
+  rect_edges = edges.filter(edge => adapter.side_of(edge) is not none)
+  round_edges = edges.filter(edge => adapter.is_on_round(edge))
+  for (role, hinges, along_duct, depth) in [
+    (Role.rect_collar, rect_edges, Solid { x: 0.0, y: 0.0, z: -1.0 }, job.rect_collar),
+    (Role.round_collar, round_edges, adapter.axis, job.round_collar),
+  ] {
+    collars = panels.filter(panel => panel.role == role)
+    expect collars.size == if depth == 0.0 { 0 } else { hinges.size }
+    if depth == 0.0 { continue }
+    for hinge in hinges {
+      collar = collars.first_where(collar => collar.has_hinge(hinge)) else panic("no collar")
+      for reach in check_depth(collar, hinge, depth) {
+        expect is_zero((reach - along_duct * reach.length()).length())
+      }
+    }
+  }
+
+  for lap in panels.filter(panel => panel.role is :lap) {
+    [flat] = panels.filter(panel => lap.is_hinged_to(panel)) else panic("a lap has one hinge")
+    hinge = flat.edges().first_where(edge => lap.has_hinge(edge)) else panic("a lap has no seam")
+    _ = check_depth(lap, hinge, job.lap)
+  }
+}
+
+fn Panel.has_hinge(self, hinge: Stretch) -> Bool { @edges().any(edge => edge.meets(hinge)) }
+
+// A flap has its full depth, or else comes to a point before that. This returns how each of its
+// tips stands off from the hinge.
+fn check_depth(flap: Panel, hinge: Stretch, depth: F64) -> List<Solid> {
+  along = (hinge.to - hinge.from) / hinge.length()
+  reaches = flap.solid
+    .map(point => point - hinge.from - along * (point - hinge.from).dot(along))
+    .filter(reach => not is_zero(reach.length()))
+  match reaches {
+    [one, other] => expect is_zero(one.length() - depth) and is_zero(other.length() - depth)
+    [point] => expect point.length() < depth + arithmetic_error
+    else => panic("a flap has one tip or two")
+  }
+
+  reaches
 }

@@ -54,6 +54,42 @@ test "collars run along their ducts" (dials: Dials) {
   }
 }
 
+fn degrees_at(corner: Flat, one: Flat, other: Flat) -> F64 {
+  (a, b) = (one - corner, other - corner)
+  a.cross(b).abs().atan2(a.dot(b)).to_degrees()
+}
+
+// Returns each end of the flap's hinge, with the tip beside it and the flap's angle there.
+fn Flap.ends(self) -> List<(Point, Point, F64)> {
+  [from, to, end_tip, ..] = @face.points else panic("a flap has a tip")
+  start_tip = @face.points[@face.points.size - 1]
+  [
+    (from, start_tip, degrees_at(from.flat, to.flat, start_tip.flat)),
+    (to, end_tip, degrees_at(to.flat, from.flat, end_tip.flat)),
+  ]
+}
+
+test "a collar's end is square, unless it's mitered to just clear the next" (dials: Dials) {
+  pattern = one_piece(dials.job() else return)
+  kind = each(FaceKind.rect_collar, FaceKind.round_collar)
+  ends = pattern.flaps_of(kind).flat_map(flap => flap.ends())
+  for (corner, _, degrees) in ends {
+    if degrees.is_near(90.0, 1e-4) { continue }
+    [one, other] = ends.filter(end => end.0 == corner) else panic("a lone end is mitered")
+    expect degrees < 90.0 and degrees_at(corner.flat, one.1.flat, other.1.flat).is_near(0.5, 1e-4)
+  }
+}
+
+test "a lap's end is at 45°, unless the flat under it is narrower" (dials: Dials) {
+  job = dials.job() else return
+  [lap] = one_piece(job).flaps_of(:lap) else panic("expected one lap")
+  for (corner, tip, degrees) in lap.ends() {
+    if degrees.is_near(45.0, 1e-4) { continue }
+    expect degrees < 45.0
+    expect angle_between(tip.solid - corner.solid, job.corner(:front) - corner.solid) < 1e-6
+  }
+}
+
 // A point is in a triangle if it divides it into three that have the same area together.
 fn lies_on(point: Solid, triangle: Face) -> Bool {
   [a, b, c] = triangle.points.map(corner => corner.solid - point) else return false

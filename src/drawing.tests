@@ -206,6 +206,43 @@ test "the drawings show two letters and one lap for each seam" (dials: Dials) {
   expect all.sum(((_, drawing)) => drawing.count(">LAP<")) == all.size
 }
 
+fn plain_drawing() -> Text { drawings(plain_job())[0].1 }
+
+// Returns the attributes of the path that this text explains in the footer.
+fn path_for(drawing: Str, text: Str) -> Text {
+  line =
+    drawing.lines().first_where(line => line.contains(">{text}</text>")) else panic("no {text}")
+  between(line, "<path ", "/>")
+}
+
+test "the bar that checks a print is 100 mm long" {
+  drawing = plain_drawing()
+  expect between(path_for(drawing, "100 mm: check this on a print"), `d="`, `"`) == "M0 22v4h100v-4"
+}
+
+test "nothing in a drawing is scaled or mirrored" {
+  for transform in plain_drawing().split_text(`transform="`).list()[1..] {
+    steps = transform.cut('"').0.split(')').map(step => copy step.cut('(').0.trim())
+    expect steps.all(step => step is "translate" | "rotate" | "")
+  }
+
+  expect plain_drawing().count("transform") == plain_drawing().count("<text transform") + 1
+}
+
+test "each kind of line looks as the key and the README say" {
+  (id, meaning, color, dashes) = each(
+    ("cut", "cut", "black", ""),
+    ("bend-up", "bend up, toward you", "#1558c0", "6 2"),  // Blue.
+    ("bend-down", "bend down", "#c02a1a", "4 1 1 1"),      // Red.
+    ("marks", "mark, don't bend", "#18803a", ""),          // Green.
+  )
+  drawing = plain_drawing()
+  for tag in [between(drawing, "<g id=\"{id}\"", ">"), path_for(drawing, meaning)] {
+    expect between(tag, `stroke="`, `"`) == color
+    expect (tag.cut_text(`stroke-dasharray="`).1 else "").cut('"').0 == dashes
+  }
+}
+
 table Scale | length: Length {
   least     | 0.01
   tiny      | 0.7

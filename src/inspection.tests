@@ -6,7 +6,7 @@ import math { tau }
 import ./geometry { Flat, Solid }
 import ./job { Job }
 import ./piece { Piece }
-import ./printout { Label, Line, Printout, number_between }
+import ./printout { Label, Line, Printout, between, number_between }
 
 // Coordinates are written to a micron.
 const drawing_error = 0.002
@@ -24,6 +24,8 @@ pub fn inspect(job: Job, drawings: [Text], pieces: [Piece]) {
     own = printout.panels.map(corners => Panel.of(i + 1, printout, corners, solids, adapter))
     expect own.count(panel => panel.texts("names").has("piece {i + 1} of {pieces.size}")) == 1
     expect own.sum(panel => panel.labels.size) == printout.labels.size
+    check_page(job, drawing, printout)
+    check_no_overlap(own)
     check_bends(printout, own)
     panels.append(own)
   }
@@ -138,6 +140,38 @@ fn Panel.edges(self) -> List<Stretch> {
 
 fn Panel.texts(self, layer: Str) -> List<Text> {
   @labels.filter(label => label.layer == layer).map(label => label.text)
+}
+
+// A unit is a millimeter. The piece fits the sheet as it's drawn, and is clear of the page's edges
+// and the footer.
+fn check_page(job: Job, drawing: Str, printout: Printout) {
+  (width, height) =
+    (number_between(drawing, ` width="`, `mm"`), number_between(drawing, ` height="`, `mm"`))
+  expect between(drawing, `viewBox="`, `"`) == "0 0 {width} {height}"
+
+  footer_top = number_between(drawing, `id="footer" transform="translate(10 `, `)"`)
+  expect footer_top < height
+  for point in printout.outline {
+    (across, down) = (point.x - 10.0, -point.y - 10.0)
+    expect 0.0 <= across <= min(job.sheet.width, width - 20.0) + drawing_error
+    expect 0.0 <= down <= min(job.sheet.depth, footer_top - 20.0) + drawing_error
+  }
+}
+
+// Panels are convex, so two that don't overlap are on opposite sides of an edge of one of them.
+fn check_no_overlap(panels: [Panel]) {
+  for i, one in panels {
+    for other in panels[..i] { expect one.shuts_out(other) or other.shuts_out(one) }
+  }
+}
+
+fn Panel.shuts_out(self, other: Panel) -> Bool {
+  for i, from in @drawn {
+    along = (@drawn[(i + 1) % @drawn.size] - from).normalize() else continue
+    if other.drawn.all(corner => along.cross(corner - from) < drawing_error) { return true }
+  }
+
+  false
 }
 
 // Every edge and diagonal is as long on the page as on the adapter.

@@ -17,6 +17,20 @@ data Options {
 
 Options is cli.Cli { folder as "FOLDER" }
 
+// What's saved is a drawing of each piece that `split` made for the job on the command line, in
+// order. So a job that's refused saves nothing.
+claim before output.save(_, drawings, _) {
+  any cli.read<Options>(_, _, _, _, _) returned options {
+    any split(job) returned pieces {
+      identical(job, options.job)
+        and drawings.size == pieces.size
+        and every i, piece in pieces { drawings[i] == draw_piece(job, piece, i + 1, pieces.size) }
+    }
+  }
+}
+
+claim never uses files except [output.save]
+
 fn report(exit_code: u8, message: Str) -> u8 {
   io.report(exit_code, "duct: {system.unquoted_line(message)}")
 }

@@ -1,5 +1,7 @@
 // These tests run the real main on a simulated machine.
-import server/scenarios { check_concurrent, read_file, run_command, set_disk_fault, write_file }
+import server/scenarios {
+  check_concurrent, power_loss, read_file, run_command, set_disk_fault, write_file,
+}
 import ./inspection { inspect }
 import ./measures { Heading, Offset, Rectangle }
 import ./samples { Dials, skewed_job }
@@ -125,6 +127,31 @@ test "a failing disk never leaves pieces of two jobs" with scenarios {
     expect new_pieces == 0 or new_pieces == piece_titles().size
     if read_file("out/view.svg") is some(view) { expect view.contains("Ø200") == (new_pieces > 0) }
     expect result.exit_code == 3 or result.exit_code == 0 and new_pieces == 2
+  })
+}
+
+fn saved_files() -> List<Text?> {
+  ["piece-1", "piece-2", "piece-3", "piece-4", "view"].map(name => read_file("out/{name}.svg"))
+}
+
+test "a kill or a power cut leaves whole drawings of just one job" with scenarios {
+  small = "{plain} --round 200 --sheet 1000x500 --tolerance 9"
+  with_tool(() => {
+    expect run_command(small).exit_code == 0
+    wanted = saved_files()
+    expect run_command("{plain} --sheet 500x450 --tolerance 9").exit_code == 0
+    earlier = saved_files()
+
+    exit_code = simulate(() => run_command(small).exit_code)
+    power_loss()
+    left = saved_files()
+    expect [earlier, wanted].any(
+      files => [0, 1, 2, 3, 4].all(i => left[i] is none or left[i] == files[i])
+    )
+    if exit_code == 0 { expect left == wanted }
+
+    expect run_command(small).exit_code == 0
+    expect saved_files() == wanted
   })
 }
 

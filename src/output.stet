@@ -7,15 +7,40 @@ pub const view_file = "view.svg"
 
 pub fn piece_file(number: Int) -> Text { "piece-{number}.svg" }
 
+fn file_in(folder: Path, name: Str) -> Path { "{folder}/{name}" }
+
 // An earlier job's drawings are all removed before any is written. So a leftover piece can't be
 // taken for part of this job, even if this run is cut short.
 pub fn save(folder: Path, pieces: [Html], view: Html) {
   require pieces.size <= max_pieces
 
+  // It first locks the folder and removes every earlier drawing, in a way that outlasts a power
+  // cut.
+  claim before io.save(_, _, _) {
+    io.lock returned _
+      and any io.remove(path, durable) returned _ { durable and path == file_in(folder, view_file) }
+      and every number in 1..=4 {
+        any io.remove(path, durable) returned _ {
+          durable and path == file_in(folder, piece_file(number))
+        }
+      }
+  }
+
+  // If it succeeds, each drawing was saved under its own number.
+  claim if succeeds {
+    every i, piece in pieces {
+      any io.save(path, contents, _) returned _ {
+        path == file_in(folder, piece_file(i + 1)) and contents == piece.xml().bytes
+      }
+    }
+  }
+
+  claim never uses files except [io.make_folders, io.lock, io.remove, io.save]
+
   io.make_folders(folder)
   _lock = io.lock("{folder}/")
-  io.remove("{folder}/{view_file}")
-  for number in 1..=max_pieces { io.remove("{folder}/{piece_file(number)}") }
-  for i, piece in pieces { io.save("{folder}/{piece_file(i + 1)}", piece.xml()) }
-  io.save("{folder}/{view_file}", view.xml())
+  io.remove(file_in(folder, view_file))
+  for number in 1..=max_pieces { io.remove(file_in(folder, piece_file(number))) }
+  for i, piece in pieces { io.save(file_in(folder, piece_file(i + 1)), piece.xml()) }
+  io.save(file_in(folder, view_file), view.xml())
 }

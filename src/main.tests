@@ -4,7 +4,7 @@ import server/scenarios {
 }
 import ./inspection { inspect }
 import ./measures { Heading, Offset, Rectangle }
-import ./samples { Dials, skewed_job }
+import ./samples { skewed_job }
 
 const plain = "out --rect 400x300 --round 250 --height 300 --thickness 0.8 --sheet 2000x1000"
 
@@ -53,6 +53,35 @@ test "the saved drawings make the adapter that was asked for" with scenarios {
   with_tool(() => {
     expect run_command("out {options_for(job)}").exit_code == 0
     expect saved_drawings().size == count
+    inspect(job, saved_drawings(), split(job))
+  })
+}
+
+test "the sides and the defaults mean what the README says" with scenarios {
+  (option, degrees) = each(
+    ("", 0.0),
+    ("--toward right", 0.0),
+    ("--toward back", 90.0),
+    ("--toward left", 180.0),
+    ("--toward front", 270.0),
+  )
+  job = Job {
+    rect: Rectangle { width: 400.0, depth: 300.0 },
+    round: 250.0,
+    height: 300.0,
+    offset: Offset { right: 0.0, back: 0.0 },
+    tilt: 15.0,
+    toward: Heading { degrees },
+    thickness: 0.8,
+    sheet: Rectangle { width: 2000.0, depth: 1000.0 },
+    rect_collar: 25.0,
+    round_collar: 25.0,
+    lap: 12.0,
+    tolerance: 0.5,
+  }
+
+  with_tool(() => {
+    expect run_command("{plain} --tilt 15 {option}").exit_code == 0
     inspect(job, saved_drawings(), split(job))
   })
 }

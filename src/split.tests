@@ -38,6 +38,15 @@ test "the sheet that a refusal suggests is large enough" {
   expect false
 }
 
+test "any refusal for the sheet's size suggests one that's large enough" (dials: Dials) {
+  job = Job { ..dials.job() else return, sheet: Rectangle { width: 90.0, depth: 60.0 } }
+  _ = split(job) catch misfit {
+    :needs_sheet(size) = misfit else return
+    expect split(Job { ..job, sheet: Rectangle { width: size.x, depth: size.y } }) succeeds
+    return
+  }
+}
+
 // The sheet is drawn tightly around the pieces of some plan, each turned by some angle.
 test "there are no more pieces than in a plan that's known to fit" (
   dials: Dials,

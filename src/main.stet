@@ -18,11 +18,12 @@ data Options {
 Options is cli.Cli { folder as "FOLDER" }
 
 // What's saved is a drawing of each piece that `split` made for the job on the command line, in
-// order. So a job that's refused saves nothing.
-claim before output.save(_, drawings, _) {
+// order, and a view of them all. So a job that's refused saves nothing.
+claim before output.save(_, drawings, view) {
   any cli.read<Options>(_, _, _, _, _) returned options {
     any split(job) returned pieces {
       identical(job, options.job)
+        and view == draw_view(job, pieces)
         and drawings.size == pieces.size
         and every i, piece in pieces { drawings[i] == draw_piece(job, piece, i + 1, pieces.size) }
     }

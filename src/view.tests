@@ -1,4 +1,5 @@
 import ./measures { Heading, Offset, Rectangle }
+import ./printout { between, read_point }
 import ./samples { Dials, plain_job }
 import ./split { split }
 
@@ -32,6 +33,57 @@ test "the view names each seam on its side" {
   job = Job { ..plain_job(), sheet: Rectangle { width: 1000.0, depth: 500.0 } }
   view = draw_view(job, split(job)).xml()
   expect [">FRONT, seam A<", ">RIGHT<", ">BACK, seam B<", ">LEFT<"].all(name => view.contains(name))
+}
+
+fn four_piece_view() -> Text {
+  job = Job { ..plain_job(), sheet: Rectangle { width: 500.0, depth: 450.0 } }
+  draw_view(job, split(job)).xml()
+}
+
+// Returns where this text is in one picture, from its center and with y up.
+fn place_of(text: Str, view: Str, center: Flat) -> Flat {
+  [place] = view.lines()
+      .filter(line => line.contains(">{text}</text>"))
+      .map(
+        line => read_point(between(line, "translate(", ")"), " ") - Flat { ..center, y: -center.y }
+      )
+      .filter(offset => offset.x.abs() < 165.0)
+    else panic("{text} should be in the picture once")
+  place
+}
+
+test "from above, each side's name and letter are on that side" {
+  (name, letter, x, y) = each(
+    ("FRONT", "A", 0.0, -1.0),
+    ("RIGHT", "B", 1.0, 0.0),
+    ("BACK", "C", 0.0, 1.0),
+    ("LEFT", "D", -1.0, 0.0),
+  )
+  for text in ["{name}, seam {letter}", letter] {
+    way = place_of(text, four_piece_view(), plan_center).normalize_or_zero()
+    expect (way - Flat { x, y }).length() < 1e-3
+  }
+}
+
+test "from the corner, the near sides are named below their seams" {
+  (name, letter, way) = each(("FRONT", "A", -1.0), ("RIGHT", "B", 1.0))
+  view = four_piece_view()
+  (at_name, at_letter) =
+    (place_of(name, view, corner_center), place_of(letter, view, corner_center))
+  expect at_name.x * way > 0.0 and at_letter.x * way > 0.0 and at_name.y < at_letter.y
+}
+
+test "each piece has the color that the key gives it" {
+  view = four_piece_view()
+  keys = view.split_text(`height="14" fill="hsl(`).list()[1..]
+  expect keys.size == 4
+  for i, key in keys {
+    expect key.contains(">piece {i + 1}<")
+
+    // Both pictures show a quarter's 13 narrow triangles and their tabs, and two half flats and
+    // their collars.
+    expect view.count("stroke=\"hsl({key.cut(',').0},") == 2 * (2 * 13 + 2 * 2)
+  }
 }
 
 test "the adapter stays within its picture" (dials: Dials) {

@@ -275,6 +275,7 @@ test "the most lopsided jobs are drawn or refused" (
   if job.obstacle() is not none { return }
   for (piece, drawing) in drawings(job) catch _ { return } {
     expect read_outline(drawing).all(point => point.is_finite())
+    expect not drawing.contains("NaN") and not drawing.lower_ascii().contains("inf")
     expect piece.pattern.body.bends.all(bend => bend.angle > -1e-6)
   }
 }

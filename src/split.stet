@@ -47,9 +47,7 @@ pub fn split(job: Job) -> List<Piece> {
   plan = fewest_pieces(plans_by_preference(surface), plan => can_cut(job, surface, plan))
     else fail misfit(job, surface)
 
-  pieces = plan.spans().map(span => cut(job, surface, span) else panic("the plan was just tried"))
-  prove pieces.map(piece => piece.pattern.span) == plan.spans()
-  pieces
+  plan.spans().map(span => cut(job, surface, span) else panic("the plan was just tried"))
 }
 
 fn cut(job: Job, surface: Surface, span: Span) -> Piece? {

@@ -41,5 +41,7 @@
   between round tabs where the adapter narrows, and at the rectangle's corners where it flares.
 - A lap or a collar that has no room for its full depth comes to a point, and the summary says so.
 - Angles are marked to 0.1°, or to 0.01° below 2°.
+- A bend's label is on a panel beside it, and nearer to it than to that panel's other lines. It
+  shrinks to fit, so it can be too small to read where the triangles are very narrow.
 - A refused job leaves the folder as it was. If the sheet is too small, the message names a size
   that's enough, though it may not be the smallest.

@@ -45,23 +45,44 @@ The drawing shows the **inside** of the adapter. Print it at 100%, and check the
   edge on the green line.
 
 ## What's proved, and what isn't
-**Proved**
-- In every plan of seams, each seam has two edges with the same letter, which no other seam has, and
-  exactly one of them has a lap. Each quarter of the adapter is in exactly one piece. Drawing those
-  laps, letters and quarters is only tested.
-- The search considers every plan with one, two or four seams in the middles of the sides, and picks
-  one with the fewest pieces among those that pass the test for fitting the sheet. It gives up only
-  if none passes. That test itself, which turns a piece and looks for overlaps, is only tested.
+**Proved,** for runs that don't crash
+- The pieces are those of one plan of seams. In it, each seam has two edges with the same letter,
+  which no other seam has, and exactly one of them has a lap. Each quarter of the adapter is in
+  exactly one piece. Turning those laps, letters and quarters into shapes is only tested.
+- There are one, two or four pieces, and no plan with fewer passes the check below for fitting the
+  sheet. A sheet is refused only if no plan passes. That covers every plan with seams in the middles
+  of the sides, but each piece is checked at just one angle. That the angle chosen fits whenever any
+  does is only tested.
+- No piece can be drawn without having passed that check.
+- The search for crossings misses none that comparing every two edges would find, and reports none
+  that isn't there. The formula for whether two edges cross is only tested, and edges that just touch
+  don't count.
+- What's saved is the drawing of each of those pieces, under its own number, for the job that was
+  read from the command line. A refused job writes and removes nothing. What's in a drawing is only
+  tested.
+- No drawing is written until the folder has been locked and all of the earlier drawings have been
+  removed.
 
-**Checked on every run**
+**Checked on every run,** before anything is written as SVG
 - Every edge and diagonal of every triangle, collar and lap is as long on the flat as on the
-  adapter, within 0.001 mm. That's before it's written as SVG.
-- Each piece fits the sheet, and its outline doesn't cross itself.
+  adapter, within 0.001 mm.
+- Each piece fits the sheet: every point of its outline is on the sheet, and the outline doesn't
+  cross itself.
 
 **Only tested**
-- The lengths in the SVG are right, and the round opening's circumference is within the tolerance.
-- Folding a drawing by its labels makes the adapter that was asked for, and not its mirror image.
-- The folder never holds drawings of two jobs, even if the disk fails or two runs share it.
-- The view and the summary.
+- The drawings make the adapter that was asked for. src/inspection.tests reads each SVG back, cuts it
+  along its lines, and measures the panels against the job. It's run on the files saved for a few
+  jobs, and on the drawings of generated jobs of shop sizes, with any plan of seams. It checks that:
+  - the lengths are right, and the round opening's circumference is within the tolerance;
+  - the panels cover the adapter once, and don't overlap on the sheet;
+  - each bend has the right style and angle, and the drawing shows the inside;
+  - each side's name, seam letter and lap is on the right panel;
+  - collars and laps are as deep as was asked, unless they come to a point.
+- Folding a drawing by its labels makes the adapter, and not its mirror image. Marked angles are
+  rounded, so the sample job comes out within 3 mm, and not within the tolerance.
+- The page is full size, its bar is 100 mm long, and its key matches its lines.
+- The folder never holds drawings of two jobs, even if the disk or the power fails, the run is
+  killed, or two runs share it.
+- Reading the options, the limits at which openings collide, the view and the summary.
 
-No pattern has been tried in metal.
+Nothing checks that a label is large enough to read. No pattern has been tried in metal.

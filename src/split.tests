@@ -38,6 +38,21 @@ test "the sheet that a refusal suggests is large enough" {
   expect false
 }
 
+// A tab beside a seam has one square end, so a plan with fewer seams can have room for deeper tabs.
+test "a small sheet isn't blamed on a collar that a larger sheet has room for" {
+  job = Job {
+    ..on_sheet(2000.0, 2000.0),
+    rect: Rectangle { width: 580.0, depth: 520.0 },
+    round: 230.0,
+    height: 180.0,
+    offset: Offset { right: 40.0, back: -30.0 },
+    round_collar: 138.0,
+  }
+
+  expect split(job).size == 1
+  expect split(Job { ..job, sheet: Rectangle { width: 400.0, depth: 400.0 } }) fails :needs_sheet(_)
+}
+
 test "any refusal for the sheet's size suggests one that's large enough" (dials: Dials) {
   job = Job { ..dials.job() else return, sheet: Rectangle { width: 90.0, depth: 60.0 } }
   _ = split(job) catch misfit {

@@ -28,6 +28,9 @@ pub fn split(job: Job) -> List<Piece> {
     }
   }
 
+  // It's only said to overlap if no sheet would help.
+  claim if fails :overlaps_itself { always_overlaps(job, Surface(job)) }
+
   claim if succeeds { result.size is 1 | 2 | 4 }
 
   // The pieces are those of one plan, in order, so what `Plan.spans` claims is true of them.
@@ -69,7 +72,19 @@ fn can_cut(job: Job, surface: Surface, plan: Plan) -> Bool {
   plan.spans().all(span => cut(job, surface, span) is not none)
 }
 
+spec fn overlaps(job: Job, surface: Surface, plan: Plan) -> Bool {
+  any span in plan.spans() { crosses_itself(Pattern(job, surface, span).outline) }
+}
+
+spec fn always_overlaps(job: Job, surface: Surface) -> Bool {
+  every plan: Plan {
+    if is_allowed(plan) { overlaps(job, surface, plan) }
+  }
+}
+
 fn misfit(job: Job, surface: Surface) -> Misfit {
+  claim (result is :overlaps_itself) == always_overlaps(job, surface)
+
   plan = Plan { front: :lap_on_end, right: :lap_on_end, back: :lap_on_end, left: :lap_on_end }
   var needed = Flat.zero()
   for span in plan.spans() {

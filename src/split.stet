@@ -8,13 +8,12 @@ import ./seams { Joint, Plan, Span }
 import ./sheet { place }
 import ./surface { Surface }
 
-// Why even four pieces won't do.
+// Why no plan will do.
 pub type Misfit = needs_sheet(Flat) | overlaps_itself
 
 pub fn Misfit.message(self) -> Text {
   match self {
-    :needs_sheet(size) =>
-      "the sheet is too small even for four pieces, which would fit {size.x}x{size.y}"
+    :needs_sheet(size) => "the sheet is too small even for four pieces: {size.x}x{size.y} is enough"
     :overlaps_itself => "even in four pieces, one overlaps itself: use a shallower --round-collar"
   }
 }
@@ -85,15 +84,25 @@ spec fn always_overlaps(job: Job, surface: Surface) -> Bool {
 fn misfit(job: Job, surface: Surface) -> Misfit {
   claim (result is :overlaps_itself) == always_overlaps(job, surface)
 
-  plan = Plan { front: :lap_on_end, right: :lap_on_end, back: :lap_on_end, left: :lap_on_end }
+  sizes = all_plans().filter_map(plan => size_needed(job, surface, plan))
+  closest = sizes.min_by(size => max(size.x / job.sheet.width, size.y / job.sheet.depth))
+    else return :overlaps_itself
+  :needs_sheet(closest.map(length => length.floor() + 1.0))
+}
+
+// Returns a size that each of the plan's pieces fits, or none if no sheet would do.
+fn size_needed(job: Job, surface: Surface, plan: Plan) -> Flat? {
+  claim (result is not none) == (is_allowed(plan) and not overlaps(job, surface, plan))
+
+  if plan.piece_count() is 0 | 3 { return none }
   var needed = Flat.zero()
   for span in plan.spans() {
     outline = Pattern(job, surface, span).outline
-    if crosses_itself(outline) { return :overlaps_itself }
+    if crosses_itself(outline) { return none }
     needed = needed.max(place(outline, job.sheet).size)
   }
 
-  :needs_sheet(needed.map(length => length.floor() + 1.0))
+  needed
 }
 
 spec fn is_allowed(plan: Plan) -> Bool { plan.piece_count() is 1 | 2 | 4 }

@@ -1,4 +1,5 @@
 import ./measures { Rectangle }
+import ./printout { between }
 import ./samples { Dials, plain_job }
 import ./split { split }
 
@@ -28,4 +29,21 @@ test "there's a note for just those flaps that come to a point" (dials: Dials) {
     is_pointed = faces.any(face => face.kind == kind and face.points.size == 3)
     expect summary(job, pieces).any(line => line.starts_with(start)) == is_pointed
   }
+}
+
+// Returns the smallest sheet that holds each size that the summary gives.
+fn printed_sheet(job: Job, pieces: [Piece]) -> Rectangle {
+  var sheet = Rectangle { width: 1.0, depth: 1.0 }
+  for line in summary(job, pieces)[2..2 + pieces.size] {
+    size = Rectangle.read(between(line, ".svg  ", ",")) else panic("{line} has no size")
+    sheet = Rectangle { width: max(sheet.width, size.width), depth: max(sheet.depth, size.depth) }
+  }
+
+  sheet
+}
+
+test "an offcut of the size that's printed makes the adapter in one piece" {
+  job = Job { ..plain_job(), thickness: 0.8 }
+  expect split(job).size == 1
+  expect split(Job { ..job, sheet: printed_sheet(job, split(job)) }).size == 1
 }

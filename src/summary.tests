@@ -47,3 +47,12 @@ test "an offcut of the size that's printed makes the adapter in one piece" {
   expect split(job).size == 1
   expect split(Job { ..job, sheet: printed_sheet(job, split(job)) }).size == 1
 }
+
+test "any job's pieces fit the sizes that are printed for them" (dials: Dials) {
+  job = dials.job() else return
+  pieces = split(job) catch _ { return }
+  sheet = printed_sheet(job, pieces)
+  expect split(Job { ..job, sheet }).size <= pieces.size
+  expect pieces.any(piece => piece.placement.size.x.is_near(sheet.width, 0.101))
+  expect pieces.any(piece => piece.placement.size.y.is_near(sheet.depth, 0.101))
+}

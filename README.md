@@ -13,8 +13,8 @@ Build it with `stet build`, which writes tmp/main. Then name a folder for the dr
 
     400x300 to Ø250, height 300, offset 120,-45, tilt 20° toward back, 0.8 mm metal
     2 pieces for a 1000x600 sheet
-      piece-1.svg  700x394.4, 29 bends, from A (front) to B (back, lap)
-      piece-2.svg  601.4x496.2, 29 bends, from B (back) to A (front, lap)
+      piece-1.svg  700.1x394.5, 29 bends, from A (front) to B (back, lap)
+      piece-2.svg  601.5x496.3, 29 bends, from B (back) to A (front, lap)
       view.svg     the finished adapter
 
 Measure in millimeters, with the rectangle lying on the bench and the round opening above it.

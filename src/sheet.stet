@@ -17,6 +17,11 @@ fn surely_fits(size: Flat, sheet: Rectangle) -> Bool {
   size.x + max_rounding <= sheet.width and size.y + max_rounding <= sheet.depth
 }
 
+// Rounds a piece's size for people to read, so that it's sure to fit a sheet of that size.
+pub fn rounded_up(size: Flat, steps_per_mm: F64) -> Flat {
+  size.map(length => ((length + max_rounding) * steps_per_mm).ceil() / steps_per_mm)
+}
+
 // Returns a placement that fits if there is any, at any angle, and favors one that uses little
 // metal. Otherwise returns the one that comes closest.
 pub fn place(outline: [Flat], sheet: Rectangle) -> Placement {

@@ -5,7 +5,7 @@ import ./piece { Piece, can_be_cut }
 import ./polygon { crosses_itself }
 import ./geometry { Flat }
 import ./seams { Joint, Plan, Span }
-import ./sheet { place }
+import ./sheet { place, rounded_up }
 import ./surface { Surface }
 
 // Why no plan will do.
@@ -87,7 +87,7 @@ fn misfit(job: Job, surface: Surface) -> Misfit {
   sizes = all_plans().filter_map(plan => size_needed(job, surface, plan))
   closest = sizes.min_by(size => max(size.x / job.sheet.width, size.y / job.sheet.depth))
     else return :overlaps_itself
-  :needs_sheet(closest.map(length => length.floor() + 1.0))
+  :needs_sheet(rounded_up(closest, steps_per_mm: 1.0))
 }
 
 // Returns a size that each of the plan's pieces fits, or none if no sheet would do.

@@ -5,6 +5,7 @@ import ./job { Job }
 import ./output { piece_file, view_file }
 import ./seams { SeamEdge }
 import ./piece { Piece }
+import ./sheet { rounded_up }
 
 pub fn summary(job: Job, pieces: [Piece]) -> List<Text> {
   var lines: List<Text> = [
@@ -12,11 +13,11 @@ pub fn summary(job: Job, pieces: [Piece]) -> List<Text> {
     "{pieces.size.with_noun("piece", "pieces")} for a {job.sheet} sheet",
   ]
   for i, piece in pieces {
-    size = "{short(piece.placement.size.x)}x{short(piece.placement.size.y)}"
+    size = rounded_up(piece.placement.size, steps_per_mm: 10.0)
     span = piece.pattern.span
     bends = piece.pattern.body.bends.size
     lines.push(
-      "  {piece_file(i + 1)}  {size}, {bends} bends, from {edge_text(span.start)} to {edge_text(span.end)}"
+      "  {piece_file(i + 1)}  {size.x}x{size.y}, {bends} bends, from {edge_text(span.start)} to {edge_text(span.end)}"
     )
   }
 

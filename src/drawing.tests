@@ -198,6 +198,12 @@ test "each bend's label is beside it on a low adapter with a far offset" {
   inspect(job, draw_all(job, pieces), pieces)
 }
 
+test "a marked length is within a fine tolerance" {
+  [(_, drawing)] = drawings(Job { ..plain_job(), thickness: 0.75, tolerance: 0.02 })
+    else panic("expected one piece")
+  expect drawing.count("· 300.75<") == 2  // The collars on the left and the right.
+}
+
 test "the drawings show two letters and one lap for each seam" (dials: Dials) {
   all = drawings(dials.job() else return) catch _ { return }
   letters =

@@ -204,6 +204,18 @@ test "a marked length is within a fine tolerance" {
   expect drawing.count("· 300.75<") == 2  // The collars on the left and the right.
 }
 
+// The round opening is small, so that there aren't too many triangles to inspect.
+test "the drawings make the adapter at a fine tolerance" (dials: Dials) {
+  job = Job {
+    ..Dials { ..dials, round: 0 }.job() else return,
+    round_collar: 0.0,
+    tolerance: 0.01 + F64(dials.tolerance) / 2000.0,
+  }
+
+  pieces = split(job) catch _ { return }
+  inspect(job, draw_all(job, pieces), pieces)
+}
+
 test "the drawings show two letters and one lap for each seam" (dials: Dials) {
   all = drawings(dials.job() else return) catch _ { return }
   letters =

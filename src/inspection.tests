@@ -26,7 +26,7 @@ pub fn inspect(job: Job, drawings: [Text], pieces: [Piece]) {
     expect own.sum(panel => panel.labels.size) == printout.labels.size
     check_page(job, drawing, printout)
     check_no_overlap(own)
-    check_bends(printout, own)
+    check_bends(job, printout, own)
     panels.append(own)
   }
 
@@ -223,17 +223,21 @@ fn check_shows_inside(adapter: Adapter, panels: [Panel]) {
   }
 }
 
+fn hinge_between(one: Panel, other: Panel) -> Stretch {
+  one.edges().first_where(edge => other.edges().any(facing => facing.meets(edge)))
+    else panic("the panels don't meet")
+}
+
 // Returns how far to bend the line between two panels, toward the viewer.
 fn degrees_between(one: Panel, other: Panel) -> F64 {
-  hinge = one.edges().first_where(edge => other.edges().any(facing => facing.meets(edge)))
-    else panic("the panels don't meet")
+  hinge = hinge_between(one, other)
   sine = other.facing().cross(one.facing()).dot(hinge.to - hinge.from) / hinge.length()
   sine.atan2(one.facing().dot(other.facing())).to_degrees()
 }
 
 // A label belongs to the nearest line of the panel that it's on. Each line but a lap's has one, and
 // its style and its label say how it's bent on the adapter.
-fn check_bends(printout: Printout, panels: [Panel]) {
+fn check_bends(job: Job, printout: Printout, panels: [Panel]) {
   var labeled = List<(Line, Text)>()
   for i, panel in panels {
     corners = printout.panels[i]
@@ -265,7 +269,9 @@ fn check_bends(printout: Printout, panels: [Panel]) {
     expect (marked == 0.0) == (line.layer == "marks")
     expect marked.is_near(degrees, if degrees.abs() < 2.0 { 0.0051 } else { 0.0501 })
     if one.role is not :round_collar and other.role is not :round_collar {
-      expect number_between(text, "· ", "<").is_near((to - from).length(), 0.05 + drawing_error)
+      length = number_between(text, "· ", "<")
+      expect length.is_near((to - from).length(), 0.05 + drawing_error)
+      expect length.is_near(hinge_between(one, other).length(), job.tolerance)
     }
   }
 }

@@ -18,7 +18,7 @@ const max_letter_size = 30.0
 // Each kind of line is in a group of its own, so that a cutter can be given just the outline.
 pub fn draw_piece(job: Job, piece: Piece, number: Int, count: Int) -> Html {
   name = "piece {number} of {count}"
-  var layers = Layers {}
+  var layers = Layers { tolerance: job.tolerance }
   body = piece.pattern.body
   for i, bend in body.bends { layers.add_body_bend(piece, bend, body.faces[i..i + 2]) }
   for flap in piece.pattern.flaps { layers.add_flap(piece, flap) }
@@ -65,6 +65,7 @@ fn corners_on_page(piece: Piece, face: Face) -> List<Flat> {
 }
 
 type Layers {
+  tolerance: F64,
   up: Html = "",
   down: Html = "",
   marks: Html = "",
@@ -82,6 +83,10 @@ fn marked_degrees(bend: Bend) -> F64 {
 fn angle_text(bend: Bend) -> Text {
   degrees = marked_degrees(bend)
   if degrees > 0.0 { "UP {degrees}°" } else if degrees < 0.0 { "DOWN {-degrees}°" } else { "0°" }
+}
+
+fn Layers.length_text(self, length: F64) -> Text {
+  short(length, if @tolerance < 0.1 { 2 } else { 1 })
 }
 
 fn Layers.add_line(edit self, bend: Bend, from: Flat, to: Flat) {
@@ -117,7 +122,7 @@ fn Layers.add_body_bend(edit self, piece: Piece, bend: Bend, beside: [Face]) {
   along = (to - from) / length
   room = Room.beside(piece, bend, beside[0])
   width = min(room.width, Room.beside(piece, bend, beside[1]).width)
-  text = "{angle_text(bend)} · {short(length)}"
+  text = "{angle_text(bend)} · {@length_text(length)}"
   size = min(min(max_label_size, 0.45 * width), 0.35 * length / svg.width_per_size(text))
   setback = max(1.0, 1.3 * room.from_end / room.width)
   center = to - along * size * (svg.width_per_size(text) / 2.0 + setback)
@@ -132,7 +137,7 @@ fn Layers.add_flap(edit self, piece: Piece, flap: Flap) {
   text = match flap.face.kind {
     :lap => "LAP"
     :round_collar => angle_text(flap.bend)
-    else => "{angle_text(flap.bend)} · {short(length)}"
+    else => "{angle_text(flap.bend)} · {@length_text(length)}"
   }
 
   along = if length > flap.depth { to - from } else { (to - from).perpendicular() }

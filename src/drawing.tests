@@ -149,6 +149,14 @@ test "a drawing that's folded by its labels makes the adapter, and its mirror im
   }
 }
 
+// Its bends are nearly equal, so rounding each by itself would err the same way every time.
+test "a tall adapter that's folded by its labels closes" {
+  sheet = Rectangle { width: 9000.0, depth: 9000.0 }
+  [(piece, drawing)] = drawings(Job { ..plain_job(), round: 1000.0, height: 2000.0, sheet })
+    else panic("expected one piece")
+  expect worst_miss(piece.pattern, fold(read_outline(drawing), read_creases(drawing))) < 0.5
+}
+
 test "a drawing is full size, fits the sheet, and has every length right" (dials: Dials) {
   job = dials.job() else return
   for (piece, drawing) in drawings(job) catch _ { return } {

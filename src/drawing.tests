@@ -157,6 +157,15 @@ test "a tall adapter that's folded by its labels closes" {
   expect worst_miss(piece.pattern, fold(read_outline(drawing), read_creases(drawing))) < 0.5
 }
 
+test "any drawing that's folded by its labels is within a millimeter of the adapter" (
+  dials: Dials,
+) {
+  job = Job { ..dials.job() else return, sheet: Rectangle { width: 9000.0, depth: 9000.0 } }
+  for (piece, drawing) in drawings(job) catch _ { return } {
+    expect worst_miss(piece.pattern, fold(read_outline(drawing), read_creases(drawing))) < 1.0
+  }
+}
+
 test "a drawing is full size, fits the sheet, and has every length right" (dials: Dials) {
   job = dials.job() else return
   for (piece, drawing) in drawings(job) catch _ { return } {

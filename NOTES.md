@@ -40,7 +40,9 @@
 - Collars that would need the same metal are mitered, which leaves a notch to seal. That happens
   between round tabs where the adapter narrows, and at the rectangle's corners where it flares.
 - A lap or a collar that has no room for its full depth comes to a point, and the summary says so.
-- Angles are marked to 0.1°, or to 0.01° below 2°.
+- Angles are marked to 0.01°. The body's are rounded up or down to keep their running total right, so
+  two equal bends may be marked 0.01° apart.
+- Lengths are marked to 0.1 mm, or to 0.01 mm if the tolerance is under 0.1 mm.
 - A bend's label is on a panel beside it, and nearer to it than to that panel's other lines. It
   shrinks to fit, so it can be too small to read where the triangles are very narrow.
 - A refused job leaves the folder as it was. If the sheet is too small, the message names a size

@@ -39,7 +39,7 @@ can't be made, with 2 for a wrong option, and with 3 if the drawings can't be sa
 ## Reading a pattern
 The drawing shows the **inside** of the adapter. Print it at 100%, and check the 100 mm bar.
 - Cut the black outline, which is alone in the SVG group `cut`.
-- Bend blue lines up, toward you, and red lines down. `UP 7.1° · 338.7` means a bend of 7.1° from
+- Bend blue lines up, toward you, and red lines down. `UP 7.12° · 338.7` means a bend of 7.12° from
   flat, on a line that's 338.7 mm long.
 - Green lines are only marks. Put each `LAP` inside the edge that has the same letter, with that
   edge on the green line.
@@ -79,7 +79,7 @@ The drawing shows the **inside** of the adapter. Print it at 100%, and check the
   - each side's name, seam letter and lap is on the right panel;
   - collars and laps are as deep as was asked, unless they come to a point.
 - Folding a drawing by its labels makes the adapter, and not its mirror image. Marked angles are
-  rounded, so the sample job comes out within 3 mm, and not within the tolerance.
+  rounded, so generated jobs are held to 1 mm, whatever their tolerance.
 - The page is full size, its bar is 100 mm long, and its key matches its lines.
 - The folder never holds drawings of two jobs, even if the disk or the power fails, the run is
   killed, or two runs share it.

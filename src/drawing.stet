@@ -20,7 +20,12 @@ pub fn draw_piece(job: Job, piece: Piece, number: Int, count: Int) -> Html {
   name = "piece {number} of {count}"
   var layers = Layers { tolerance: job.tolerance }
   body = piece.pattern.body
-  for i, bend in body.bends { layers.add_body_bend(piece, bend, body.faces[i..i + 2]) }
+  var turned = 0.0
+  for i, bend in body.bends {
+    layers.add_body_bend(piece, bend, marked_degrees(bend, turned), body.faces[i..i + 2])
+    turned += bend.angle
+  }
+
   for flap in piece.pattern.flaps { layers.add_flap(piece, flap) }
   for i, face in body.faces {
     layers.add_face(piece, face, if i == 0 { [name, "inside"] } else { [] })
@@ -74,14 +79,15 @@ type Layers {
   names: Html = "",
 }
 
-// Small angles get a second decimal, since a fine tolerance makes many of them.
-fn marked_degrees(bend: Bend) -> F64 {
-  degrees = bend.angle.to_degrees()
-  degrees.round_to(if degrees.abs() < 2.0 { 2 } else { 1 })
+// Returns the degrees to mark on a bend, when the bends before it add up to `turned`. It's the
+// total that's rounded, so that errors don't add up around the adapter.
+fn marked_degrees(bend: Bend, turned: F64 = 0.0) -> F64 {
+  before = turned.to_degrees().round_to(2)
+  after = (turned + bend.angle).to_degrees().round_to(2)
+  (after - before).round_to(2)
 }
 
-fn angle_text(bend: Bend) -> Text {
-  degrees = marked_degrees(bend)
+fn angle_text(degrees: F64) -> Text {
   if degrees > 0.0 { "UP {degrees}°" } else if degrees < 0.0 { "DOWN {-degrees}°" } else { "0°" }
 }
 
@@ -89,8 +95,7 @@ fn Layers.length_text(self, length: F64) -> Text {
   short(length, if @tolerance < 0.1 { 2 } else { 1 })
 }
 
-fn Layers.add_line(edit self, bend: Bend, from: Flat, to: Flat) {
-  degrees = marked_degrees(bend)
+fn Layers.add_line(edit self, degrees: F64, from: Flat, to: Flat) {
   edit layer = if degrees > 0.0 { @up } else if degrees < 0.0 { @down } else { @marks }
   layer.add(svg.line(from, to))
 }
@@ -114,15 +119,15 @@ fn Room.beside(piece: Piece, bend: Bend, face: Face) -> Room {
 // The label goes near the round opening, where the lines are farthest apart, and is sized for the
 // narrower of the two triangles beside the bend. It sits against its own line in the first of them,
 // far enough from the end for that triangle to hold it.
-fn Layers.add_body_bend(edit self, piece: Piece, bend: Bend, beside: [Face]) {
+fn Layers.add_body_bend(edit self, piece: Piece, bend: Bend, degrees: F64, beside: [Face]) {
   (from, to) = (on_page(piece, bend.from.flat), on_page(piece, bend.to.flat))
-  @add_line(bend, from, to)
+  @add_line(degrees, from, to)
 
   length = (to - from).length()
   along = (to - from) / length
   room = Room.beside(piece, bend, beside[0])
   width = min(room.width, Room.beside(piece, bend, beside[1]).width)
-  text = "{angle_text(bend)} · {@length_text(length)}"
+  text = "{angle_text(degrees)} · {@length_text(length)}"
   size = min(min(max_label_size, 0.45 * width), 0.35 * length / svg.width_per_size(text))
   setback = max(1.0, 1.3 * room.from_end / room.width)
   center = to - along * size * (svg.width_per_size(text) / 2.0 + setback)
@@ -131,13 +136,14 @@ fn Layers.add_body_bend(edit self, piece: Piece, bend: Bend, beside: [Face]) {
 
 fn Layers.add_flap(edit self, piece: Piece, flap: Flap) {
   (from, to) = (on_page(piece, flap.bend.from.flat), on_page(piece, flap.bend.to.flat))
-  @add_line(flap.bend, from, to)
+  degrees = marked_degrees(flap.bend)
+  @add_line(degrees, from, to)
 
   length = (to - from).length()
   text = match flap.face.kind {
     :lap => "LAP"
-    :round_collar => angle_text(flap.bend)
-    else => "{angle_text(flap.bend)} · {@length_text(length)}"
+    :round_collar => angle_text(degrees)
+    else => "{angle_text(degrees)} · {@length_text(length)}"
   }
 
   along = if length > flap.depth { to - from } else { (to - from).perpendicular() }

@@ -136,15 +136,13 @@ fn drawings(job: Job) -> List<(Piece, Text)> {
   pieces.map(piece => (piece, draw_piece(job, piece, 1, pieces.size).xml()))
 }
 
-// Labels are rounded to a tenth of a degree, and over fifty bends that adds up to a few
-// millimeters.
 test "a drawing that's folded by its labels makes the adapter, and its mirror image doesn't" {
   (width, depth, count) = each((2000.0, 1000.0, 1), (1000.0, 500.0, 2), (560.0, 480.0, 4))
   all = drawings(Job { ..skewed_job(), sheet: Rectangle { width, depth } })
   expect all.size == count
   for (piece, drawing) in all {
     folded = fold(read_outline(drawing), read_creases(drawing))
-    expect worst_miss(piece.pattern, folded) < 3.0
+    expect worst_miss(piece.pattern, folded) < 0.5
     expect worst_miss(piece.pattern, folded.map(point => Solid { ..point, z: -point.z })) > 100.0
   }
 }

@@ -267,7 +267,8 @@ fn check_bends(job: Job, printout: Printout, panels: [Panel]) {
     }
 
     expect (marked == 0.0) == (line.layer == "marks")
-    expect marked.is_near(degrees, if degrees.abs() < 2.0 { 0.0051 } else { 0.0501 })
+    is_in_body = one.role is :body and other.role is :body
+    expect marked.is_near(degrees, if is_in_body { 0.0101 } else { 0.0051 })
     if one.role is not :round_collar and other.role is not :round_collar {
       length = number_between(text, "· ", "<")
       expect length.is_near((to - from).length(), 0.05 + drawing_error)

@@ -5,7 +5,7 @@ import ./inspection { inspect }
 import ./measures { Heading, Length, Offset, Rectangle, Tilt }
 import ./pattern { Pattern }
 import ./polygon { Bounds, crosses_itself }
-import ./printout { between, group, number_between, read_outline, read_point }
+import ./printout { Printout, between, group, is_inside, number_between, read_outline, read_point }
 import ./samples { Dials, plain_job, skewed_job }
 import ./seams { Plan }
 import ./split { split }
@@ -211,6 +211,15 @@ test "each bend's label is beside it on a low adapter with a far offset" {
 
   pieces = split(job)
   inspect(job, draw_all(job, pieces), pieces)
+}
+
+test "the labels of tapered tabs stay on the metal" {
+  [(_, drawing)] =
+    drawings(Job { ..plain_job(), round: 50.0, height: 120.0 }) else panic("expected one piece")
+  printout = Printout.read(drawing)
+  for label in printout.labels {
+    expect label.corners().all(corner => is_inside(corner, printout.outline))
+  }
 }
 
 test "a marked length is within a fine tolerance" {

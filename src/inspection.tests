@@ -6,7 +6,7 @@ import math { tau }
 import ./geometry { Flat, Solid }
 import ./job { Job }
 import ./piece { Piece }
-import ./printout { Label, Line, Printout, between, number_between }
+import ./printout { Label, Line, Printout, between, is_inside, number_between }
 
 // Coordinates are written to a micron.
 const drawing_error = 0.002
@@ -120,18 +120,6 @@ fn Panel.of(
   }
 
   Panel { piece, role, drawn, solid, labels }
-}
-
-// A ray from a point that's inside crosses an odd number of edges.
-fn is_inside(point: Flat, corners: [Flat]) -> Bool {
-  var is_odd = false
-  for i, a in corners {
-    b = corners[(i + 1) % corners.size]
-    if (a.y > point.y) == (b.y > point.y) { continue }
-    if point.x < a.x + (b.x - a.x) * (point.y - a.y) / (b.y - a.y) { is_odd = not is_odd }
-  }
-
-  is_odd
 }
 
 fn Panel.edges(self) -> List<Stretch> {

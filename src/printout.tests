@@ -1,5 +1,5 @@
 // Reads a drawing back from its SVG, for the tests of other modules.
-import ./geometry { Flat }
+import ./geometry { Flat, direction }
 
 pub fn between(text: Str, start: Str, end: Str) -> Text {
   rest = text.cut_text(start).1 else panic("there's no {start}")
@@ -28,7 +28,17 @@ pub fn read_outline(drawing: Str) -> List<Flat> {
 // A line across the piece, between two points of its outline. `layer` is the id of its group.
 pub data Line { from: Int, to: Int, layer: Text }
 
-pub data Label { text: Text, center: Flat, layer: Text }
+pub data Label { text: Text, center: Flat, along: Flat, size: F64, layer: Text }
+
+// Returns the corners of the ink, by the width of a digit and the height of a capital in Helvetica.
+pub fn Label.corners(self) -> List<Flat> {
+  half_width = @along * @size * 0.556 * F64(@text.char_count()) / 2.0
+  half_height = @along.perpendicular() * @size * 0.72 / 2.0
+  [@center - half_width, @center + half_width].flat_map(end => [
+    end - half_height,
+    end + half_height,
+  ])
+}
 
 // The lines divide the outline into panels. Each lists its corners counterclockwise, by their
 // places in the outline.
@@ -56,7 +66,9 @@ pub fn Printout.read(drawing: Str) -> Printout {
   labels = ["angles", "letters", "names"].flat_map(layer => {
     group(drawing, layer).map(label => {
       center = read_point(between(label, "translate(", ")"), " ")
-      Label { text: between(label, ">", "<"), center, layer }
+      along = direction(-number_between(label, "rotate(", ")").to_radians())
+      size = number_between(label, `font-size="`, `"`)
+      Label { text: between(label, ">", "<"), center, along, size, layer }
     })
   })
 
@@ -92,4 +104,16 @@ pub fn area(points: [Flat]) -> F64 {
   var total = 0.0
   for i, point in points { total += point.cross(points[(i + 1) % points.size]) / 2.0 }
   total
+}
+
+// A ray from a point that's inside crosses an odd number of edges.
+pub fn is_inside(point: Flat, corners: [Flat]) -> Bool {
+  var is_odd = false
+  for i, a in corners {
+    b = corners[(i + 1) % corners.size]
+    if (a.y > point.y) == (b.y > point.y) { continue }
+    if point.x < a.x + (b.x - a.x) * (point.y - a.y) / (b.y - a.y) { is_odd = not is_odd }
+  }
+
+  is_odd
 }

@@ -222,6 +222,17 @@ test "the labels of tapered tabs stay on the metal" {
   }
 }
 
+// A deep collar on a small opening tapers, or comes to a point.
+test "the drawings make the adapter when its collars are crowded" (dials: Dials) {
+  small = each(
+    Dials { ..dials, round: dials.round / 16, round_collar: 120 },
+    Dials { ..dials, width: 0, depth: 0, rect_collar: 255 },
+  )
+  job = Job { ..small.job() else return, sheet: Rectangle { width: 9000.0, depth: 9000.0 } }
+  pieces = split(job) catch _ { return }
+  inspect(job, draw_all(job, pieces), pieces)
+}
+
 test "a marked length is within a fine tolerance" {
   [(_, drawing)] = drawings(Job { ..plain_job(), thickness: 0.75, tolerance: 0.02 })
     else panic("expected one piece")

@@ -30,7 +30,11 @@ pub fn inspect(job: Job, drawings: [Text], pieces: [Piece]) {
     panels.append(own)
   }
 
-  for panel in panels { check_lengths(panel) }
+  for panel in panels {
+    check_lengths(panel)
+    check_labels_fit(panel)
+  }
+
   check_body(job, adapter, panels)
   check_shows_inside(adapter, panels)
   check_side_names(adapter, panels)
@@ -168,6 +172,13 @@ fn check_lengths(panel: Panel) {
     for j, b in panel.solid[..i] {
       expect (panel.drawn[i] - panel.drawn[j]).length().is_near((a - b).length(), drawing_error)
     }
+  }
+}
+
+// No label runs over a cut or a bend.
+fn check_labels_fit(panel: Panel) {
+  for label in panel.labels {
+    expect label.corners().all(corner => is_inside(corner, panel.drawn))
   }
 }
 

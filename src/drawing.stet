@@ -147,13 +147,28 @@ fn Layers.add_flap(edit self, piece: Piece, flap: Flap) {
   }
 
   along = if length > flap.depth { to - from } else { (to - from).perpendicular() }
-  room =
-    min(0.5 * min(length, flap.depth), 0.85 * max(length, flap.depth) / svg.width_per_size(text))
   corners = corners_on_page(piece, flap.face)
   var center = Flat.zero()
   for corner in corners { center += corner / F64(corners.size) }
+  room = largest_size(text, center, along, corners)
   label = svg.label(text, center, min(max_label_size, room), along)
   if flap.face.kind is :lap { @names.add(label) } else { @angles.add(label) }
+}
+
+// Returns the largest size at which a label stays within a convex panel, with a little to spare.
+fn largest_size(text: Str, center: Flat, along: Flat, corners: [Flat]) -> F64 {
+  ahead = along / along.length()
+  half_width = ahead * 0.6 * svg.width_per_size(text)
+  half_height = ahead.perpendicular() * 0.6
+  var size = F64.infinity()
+  for i, corner in corners {
+    edge = corners[(i + 1) % corners.size] - corner
+    reach = edge.cross(half_width).abs() + edge.cross(half_height).abs()
+    room = edge.cross(center - corner).abs()
+    if size * reach > room { size = room / reach }
+  }
+
+  size
 }
 
 // Names a flat's side, and letters its seam if it has one, within the largest circle that it holds.

@@ -184,6 +184,17 @@ test "a kill or a power cut leaves whole drawings of just one job" with scenario
   })
 }
 
+test "a job removes the hidden drawing that a killed run left" with scenarios {
+  leftover = "out/.piece-3.svg.e4ba57b247a8c8d9.saving~"
+  with_tool(() => {
+    write_file(leftover, "<svg>piece 3 of 4</svg>")
+    write_file("out/.piece-3.svg.swp", "keep")
+    expect run_command(plain).exit_code == 0
+    expect read_file(leftover) is none
+    expect read_file("out/.piece-3.svg.swp") == "keep"
+  })
+}
+
 test "two jobs at once in one folder act as if one ran after the other" with scenarios {
   with_tool(() => check_concurrent("{plain} --sheet 1000x500", "{plain} --round 200"))
 }

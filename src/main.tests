@@ -1,6 +1,6 @@
 // These tests run the real main on a simulated machine.
 import server/scenarios {
-  check_concurrent, power_loss, read_file, run_command, set_disk_fault, write_file,
+  check_concurrent, main_host, power_loss, read_file, run_command, set_disk_fault, write_file,
 }
 import ./inspection { inspect }
 import ./measures { Heading, Offset, Rectangle }
@@ -192,6 +192,19 @@ test "a job removes the hidden drawing that a killed run left" with scenarios {
     expect run_command(plain).exit_code == 0
     expect read_file(leftover) is none
     expect read_file("out/.piece-3.svg.swp") == "keep"
+  })
+}
+
+fn all_in_folder() -> List<Text> {
+  main_host().edit_disk(disk => disk.files.keys()).filter(path => path.contains("out/")).sorted()
+}
+
+test "however a run ends, the next leaves only its own files" with scenarios {
+  with_tool(() => {
+    _ = simulate(() => run_command("{plain} --sheet 500x450 --tolerance 9").exit_code)
+    expect run_command("{plain} --round 200 --tolerance 9").exit_code == 0
+    power_loss()
+    expect all_in_folder() == ["out/piece-1.svg", "out/view.svg"]
   })
 }
 

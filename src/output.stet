@@ -1,4 +1,5 @@
 // Saves a job's drawings.
+import file_changes
 import io
 import markup
 
@@ -18,6 +19,7 @@ pub fn save(folder: Path, pieces: [Html], view: Html) {
   // cut.
   claim before io.save(_, _, _) {
     io.lock returned _
+      and file_changes.remove_temps returned _
       and any io.remove(path, durable) returned _ { durable and path == file_in(folder, view_file) }
       and every number in 1..=4 {
         any io.remove(path, durable) returned _ {
@@ -35,10 +37,17 @@ pub fn save(folder: Path, pieces: [Html], view: Html) {
     }
   }
 
-  claim never uses files except [io.make_folders, io.lock, io.remove, io.save]
+  claim never uses files except [
+    io.make_folders,
+    io.lock,
+    io.remove,
+    io.save,
+    file_changes.remove_temps,
+  ]
 
   io.make_folders(folder)
   _lock = io.lock("{folder}/")
+  _ = file_changes.remove_temps(folder)  // A killed run can leave a drawing under a hidden name.
   io.remove(file_in(folder, view_file))
   for number in 1..=max_pieces { io.remove(file_in(folder, piece_file(number))) }
   for i, piece in pieces { io.save(file_in(folder, piece_file(i + 1)), piece.xml()) }

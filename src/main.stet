@@ -19,10 +19,11 @@ Options is cli.Cli { folder as "FOLDER" }
 
 // What's saved is a drawing of each piece that `split` made for the job on the command line, in
 // order, and a view of them all. So a job that's refused saves nothing.
-claim before output.save(_, drawings, view) {
+claim before output.save(folder, drawings, view) {
   any cli.read<Options>(_, _, _, _, _) returned options {
     any split(job) returned pieces {
       identical(job, options.job)
+        and folder == options.folder.path()
         and view == draw_view(job, pieces)
         and drawings.size == pieces.size
         and every i, piece in pieces { drawings[i] == draw_piece(job, piece, i + 1, pieces.size) }
@@ -37,6 +38,11 @@ fn report(exit_code: u8, message: Str) -> u8 {
 }
 
 fn main() -> u8 {
+  // Once a job has been read, the run only reports success if its drawings were saved.
+  claim if result == 0 {
+    output.save returned _ or not (cli.read<Options>(_, _, _, _, _) returned _)
+  }
+
   options = cli.read<Options>("duct") catch e { return cli.report(e) }
   job = options.job
   if job.obstacle() is some(obstacle) { return report(1, obstacle.message) }

@@ -10,6 +10,8 @@ pub fn piece_file(number: Int) -> Text { "piece-{number}.svg" }
 
 fn file_in(folder: Path, name: Str) -> Path { "{folder}/{name}" }
 
+fn lock_path(folder: Path) -> Path { "{folder}/" }
+
 // An earlier job's drawings are all removed before any is written. So a leftover piece can't be
 // taken for part of this job, even if this run is cut short.
 pub fn save(folder: Path, pieces: [Html], view: Html) {
@@ -18,7 +20,7 @@ pub fn save(folder: Path, pieces: [Html], view: Html) {
   // It first locks the folder and removes every earlier drawing, in a way that outlasts a power
   // cut.
   claim before io.save(_, _, _) {
-    io.lock returned _
+    any io.lock(path, _, is_shared) returned _ { not is_shared and path == lock_path(folder) }
       and file_changes.remove_temps returned _
       and any io.remove(path, durable) returned _ { durable and path == file_in(folder, view_file) }
       and every number in 1..=4 {
@@ -37,6 +39,15 @@ pub fn save(folder: Path, pieces: [Html], view: Html) {
     }
   }
 
+  // So was the view, and nothing else is written.
+  claim if succeeds {
+    any io.save(path, contents, _) returned _ {
+      path == file_in(folder, view_file) and contents == view.xml().bytes
+    }
+  }
+
+  claim io.save.calls.size <= pieces.size + 1
+
   claim never uses files except [
     io.make_folders,
     io.lock,
@@ -46,7 +57,7 @@ pub fn save(folder: Path, pieces: [Html], view: Html) {
   ]
 
   io.make_folders(folder)
-  _lock = io.lock("{folder}/")
+  _lock = io.lock(lock_path(folder))
   _ = file_changes.remove_temps(folder)  // A killed run can leave a drawing under a hidden name.
   io.remove(file_in(folder, view_file))
   for number in 1..=max_pieces { io.remove(file_in(folder, piece_file(number))) }

@@ -47,6 +47,16 @@ pub fn Plan.joint(self, side: Side) -> Joint {
   }
 }
 
+// Each side's joint can be chosen by itself, so a claim about every Plan covers every way to cut.
+claim every plan: Plan {
+  plan == Plan {
+    front: plan.joint(:front),
+    right: plan.joint(:right),
+    back: plan.joint(:back),
+    left: plan.joint(:left),
+  }
+}
+
 pub fn Plan.is_cut(self, side: Side) -> Bool { @joint(side) is not :uncut }
 
 fn Plan.seams_in(self, side: Side) -> Int {

@@ -34,7 +34,8 @@ Measure in millimeters, with the rectangle lying on the bench and the round open
 | `--tolerance MM` | how far any length may be off. A finer one makes more bends | 0.5 |
 
 A run replaces the folder's piece-1.svg to piece-4.svg and view.svg. It exits with 1 if the adapter
-can't be made, with 2 for a wrong option, and with 3 if the drawings can't be saved.
+can't be made, with 2 for a wrong option, and with 3 if the drawings can't be saved. If only the
+summary can't be written, it exits with 101.
 
 ## Reading a pattern
 The drawing shows the **inside** of the adapter. Print it at 100%, and check the 100 mm bar.
@@ -53,15 +54,18 @@ The drawing shows the **inside** of the adapter. Print it at 100%, and check the
   sheet. A sheet is refused only if no plan passes. That covers every plan with seams in the middles
   of the sides, but each piece is checked at just one angle. That the angle chosen fits whenever any
   does is only tested.
+- A job is said to overlap itself only if every plan has a piece that does, so that no sheet would
+  help. That a suggested sheet is large enough is only tested.
 - No piece can be drawn without having passed that check.
 - The search for crossings misses none that comparing every two edges would find, and reports none
   that isn't there. The formula for whether two edges cross is only tested, and edges that just touch
   don't count.
-- What's saved is the drawing of each of those pieces, under its own number, for the job that was
-  read from the command line. A refused job writes and removes nothing. What's in a drawing is only
-  tested.
+- What's saved is the drawing of each of those pieces, under its own number, and the view, for the
+  job and the folder that were read from the command line. A job only exits with 0 if they were all
+  saved, and a refused job writes and removes nothing. The files' names and what's in a drawing are
+  only tested.
 - No drawing is written until the folder has been locked and all of the earlier drawings have been
-  removed.
+  removed. That the lock is held until the end is only tested.
 
 **Checked on every run,** before anything is written as SVG
 - Every edge and diagonal of every triangle, collar and lap is as long on the flat as on the
@@ -73,10 +77,11 @@ The drawing shows the **inside** of the adapter. Print it at 100%, and check the
 - The drawings make the adapter that was asked for. src/inspection.tests reads each SVG back, cuts it
   along its lines, and measures the panels against the job. It's run on the files saved for a few
   jobs, and on the drawings of generated jobs of shop sizes, with any plan of seams. It checks that:
-  - the lengths are right, and the round opening's circumference is within the tolerance;
+  - the lengths are right, and the marked ones and the round opening's circumference are within the
+    tolerance;
   - the panels cover the adapter once, and don't overlap on the sheet;
   - each bend has the right style and angle, and the drawing shows the inside;
-  - each side's name, seam letter and lap is on the right panel;
+  - each side's name, seam letter and lap is on the right panel, and no label leaves its panel;
   - collars and laps are as deep as was asked, unless they come to a point.
 - Folding a drawing by its labels makes the adapter, and not its mirror image. Marked angles are
   rounded, so generated jobs are held to 1 mm, whatever their tolerance.

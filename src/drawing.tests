@@ -1,7 +1,7 @@
 // These tests do what a worker would: they cut along the outline, fold, and measure the result.
 import math { pi }
 import ./geometry { Solid }
-import ./inspection { inspect }
+import ./inspection { inspect, is_side_name }
 import ./measures { Heading, Length, Offset, Rectangle, Tilt }
 import ./pattern { Pattern }
 import ./polygon { Bounds, crosses_itself }
@@ -257,6 +257,19 @@ test "the drawings show two letters and one lap for each seam" (dials: Dials) {
     all.flat_map(((_, drawing)) => group(drawing, "letters").map(text => between(text, ">", "<")))
   expect letters.sorted().join("") == "AABBCCDD"[..2 * all.size]
   expect all.sum(((_, drawing)) => drawing.count(">LAP<")) == all.size
+}
+
+test "seam letters and side names are large on roomy flats" {
+  job = Job {
+    ..skewed_job(),
+    toward: Heading { degrees: 90.0 },
+    thickness: 0.8,
+    sheet: Rectangle { width: 1000.0, depth: 600.0 },
+  }
+
+  labels = drawings(job).flat_map(((_, drawing)) => Printout.read(drawing).labels)
+  expect labels.count(label => label.layer == "letters" and label.size >= 10.0) == 4
+  expect labels.count(label => is_side_name(label.text) and label.size >= 3.0) == 6
 }
 
 fn plain_drawing() -> Text { drawings(plain_job())[0].1 }

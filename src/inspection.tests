@@ -6,7 +6,7 @@ import math { tau }
 import ./geometry { Flat, Solid }
 import ./job { Job }
 import ./piece { Piece }
-import ./printout { Label, Line, Printout, between, is_inside, number_between }
+import ./printout { Label, Line, Printout, area, between, is_inside, number_between, read_footer }
 
 // Coordinates are written to a micron.
 const drawing_error = 0.002
@@ -33,6 +33,7 @@ pub fn inspect(job: Job, drawings: [Text], pieces: [Piece]) {
   for panel in panels {
     check_lengths(panel)
     check_labels_fit(panel)
+    check_lettering(panel)
   }
 
   check_body(job, adapter, panels)
@@ -135,7 +136,7 @@ fn Panel.texts(self, layer: Str) -> List<Text> {
 }
 
 // A unit is a millimeter. The piece fits the sheet as it's drawn, and is clear of the page's edges
-// and the footer.
+// and the footer. Everything else is on the page too.
 fn check_page(job: Job, drawing: Str, printout: Printout) {
   (width, height) =
     (number_between(drawing, ` width="`, `mm"`), number_between(drawing, ` height="`, `mm"`))
@@ -147,6 +148,15 @@ fn check_page(job: Job, drawing: Str, printout: Printout) {
     (across, down) = (point.x - 10.0, -point.y - 10.0)
     expect 0.0 <= across <= min(job.sheet.width, width - 20.0) + drawing_error
     expect 0.0 <= down <= min(job.sheet.depth, footer_top - 20.0) + drawing_error
+  }
+
+  for corner in printout.labels.flat_map(label => label.corners()) {
+    expect 0.0 < corner.x < width and 0.0 < -corner.y < height
+  }
+
+  for part in read_footer(drawing) {
+    expect 0.0 < part.low.x and part.high.x < width
+    expect footer_top - 10.0 < part.low.y and part.high.y < height
   }
 }
 
@@ -179,6 +189,18 @@ fn check_lengths(panel: Panel) {
 fn check_labels_fit(panel: Panel) {
   for label in panel.labels {
     expect label.corners().all(corner => is_inside(corner, panel.drawn))
+  }
+}
+
+pub fn is_side_name(text: Str) -> Bool { text is "FRONT" | "RIGHT" | "BACK" | "LEFT" }
+
+// A seam's letter and a side's name are easy to read, on a triangle that holds a 40 mm circle.
+fn check_lettering(panel: Panel) {
+  perimeter = panel.edges().sum(edge => edge.length())
+  if panel.role is not :body or 4.0 * area(panel.drawn) / perimeter < 40.0 { return }
+  for label in panel.labels {
+    if label.layer == "letters" { expect label.size >= 10.0 }
+    if is_side_name(label.text) { expect label.size >= 3.0 }
   }
 }
 
@@ -279,7 +301,7 @@ fn check_bends(job: Job, printout: Printout, panels: [Panel]) {
 // Each panel that stands on a side of the rectangle has that side's name, and no other has one.
 fn check_side_names(adapter: Adapter, panels: [Panel]) {
   for panel in panels {
-    names = panel.texts("names").filter(name => name is "FRONT" | "RIGHT" | "BACK" | "LEFT")
+    names = panel.texts("names").filter(name => is_side_name(name))
     sides = panel.edges().filter_map(edge => adapter.side_of(edge))
     expect names == if panel.role is :body { sides } else { [] }
   }

@@ -1,5 +1,6 @@
 // Reads a drawing back from its SVG, for the tests of other modules.
 import ./geometry { Flat, direction }
+import ./polygon { Bounds }
 
 pub fn between(text: Str, start: Str, end: Str) -> Text {
   rest = text.cut_text(start).1 else panic("there's no {start}")
@@ -73,6 +74,59 @@ pub fn Printout.read(drawing: Str) -> Printout {
   })
 
   Printout { panels: divide(outline, lines), outline, lines, labels }
+}
+
+// Text that isn't on the pattern. Its bounds are on the page, where y runs down.
+pub data Caption { text: Text, size: F64, bounds: Bounds }
+
+// The bounds hold a whole line of type, at the width of a digit in DejaVu Sans, a wide font.
+fn Caption.read(element: Str, origin: Flat, inherited_size: F64?) -> Caption {
+  text = between(element, ">", "<")
+  size = attribute(element, "font-size") else inherited_size else panic("{text} has no size")
+  start = origin + Flat { x: attribute(element, "x") else 0.0, y: attribute(element, "y") else 0.0 }
+  low = start - Flat { x: 0.0, y: 0.93 } * size
+  high = start + Flat { x: 0.636 * F64(text.char_count()), y: 0.24 } * size
+  Caption { text, size, bounds: Bounds { low, high } }
+}
+
+fn attribute(element: Str, name: Str) -> F64? {
+  start = " {name}=\""
+  if element.contains(start) { number_between(element, start, `"`) } else { none }
+}
+
+// Returns the bounds of each text and path in the footer.
+pub fn read_footer(drawing: Str) -> List<Bounds> {
+  tag = between(drawing, `<g id="footer"`, ">")
+  shift = read_point(between(tag, "translate(", ")"), " ")
+  origin = Flat { x: shift.x, y: -shift.y }
+  var parts = List<Bounds>()
+  for line in group(drawing, "footer") {
+    text = between(line, "<text", "</text>")
+    parts.push(Caption.read(text, origin, attribute(tag, "font-size")).bounds)
+    if line.contains("<path") { parts.push(path_bounds(between(line, `d="M`, `"`), origin)) }
+  }
+
+  parts
+}
+
+// Reads a start and the steps across and down from it, such as "0 22v4h100".
+fn path_bounds(path: Str, origin: Flat) -> Bounds {
+  spaced = path.replace("h", ",h").replace("v", ",v")
+  steps = spaced.split(',').list()
+  start = read_point(steps[0], " ")
+  var points: List<Flat> = [origin + Flat { x: start.x, y: -start.y }]
+  for i, step in steps[1..] {
+    length = step[1..].to_float() else panic("{step} isn't a step")
+    move = if step.starts_with("h") {
+      Flat { x: length, y: 0.0 }
+    } else {
+      Flat { x: 0.0, y: length }
+    }
+
+    points.push(points[i] + move)
+  }
+
+  Bounds.of(points)
 }
 
 pub fn Printout.distance(self, line: Line, point: Flat) -> F64 {

@@ -1,6 +1,8 @@
 // Draws a piece at full size, as it's seen from inside the adapter.
 import markup
+import ./bend_table { BendTable }
 import ./faces { Bend, Face }
+import ./folds { Fold, marked_degrees, number_folds }
 import ./geometry { Flat, short }
 import ./job { Job }
 import ./measures { Side }
@@ -19,21 +21,26 @@ const max_letter_size = 30.0
 pub fn draw_piece(job: Job, piece: Piece, number: Int, count: Int) -> Html {
   name = "piece {number} of {count}"
   var layers = Layers { tolerance: job.tolerance }
-  body = piece.pattern.body
-  var turned = 0.0
-  for i, bend in body.bends {
-    layers.add_body_bend(piece, bend, marked_degrees(bend, turned), body.faces[i..i + 2])
-    turned += bend.angle
+  folds = number_folds(piece.pattern)
+  for fold in folds {
+    match fold.place {
+      :between(first, second) => layers.add_body_bend(piece, fold, first, second)
+      :flap(flap) => layers.add_collar_label(piece, fold, flap)
+    }
   }
 
   for flap in piece.pattern.flaps { layers.add_flap(piece, flap) }
-  for i, face in body.faces {
+  for i, face in piece.pattern.body.faces {
     layers.add_face(piece, face, if i == 0 { [name, "inside"] } else { [] })
   }
 
   size = piece.placement.size
-  width = svg.number(max(size.x, footer_width) + 2.0 * margin)
-  height = svg.number(size.y + footer_height + 2.0 * margin)
+  inner_width = max(size.x, footer_width)
+  bends = BendTable(folds.map(fold => entry_text(piece, fold, job.tolerance)), inner_width)
+  footer_top = size.y + 2.0 * margin
+  table_top = footer_top + footer_height
+  width = svg.number(inner_width + 2.0 * margin)
+  height = svg.number(table_top + bends.height() + margin)
   outline = svg.points(piece.pattern.outline.map(point => on_page(piece, point)))
   """
     <svg xmlns="http://www.w3.org/2000/svg" width="{width}mm" height="{height}mm" viewBox="0 0 {width} {height}" font-family="sans-serif" stroke-width="0.3">
@@ -53,7 +60,9 @@ pub fn draw_piece(job: Job, piece: Piece, number: Int, count: Int) -> Html {
     {layers.letters}</g>
     <g id="names" text-anchor="middle" fill="#555">
     {layers.names}</g>
-    {footer(job, name, size.y + 2.0 * margin)}
+    {footer(job, name, footer_top)}
+    <g id="bends">
+    {bends.draw(Flat { x: margin, y: table_top })}</g>
     </svg>
 
     """
@@ -63,6 +72,10 @@ pub fn draw_piece(job: Job, piece: Piece, number: Int, count: Int) -> Html {
 fn on_page(piece: Piece, point: Flat) -> Flat {
   placed = piece.placement.apply(point)
   Flat { x: margin + placed.x, y: margin + piece.placement.size.y - placed.y }
+}
+
+fn ends_on_page(piece: Piece, bend: Bend) -> (Flat, Flat) {
+  (on_page(piece, bend.from.flat), on_page(piece, bend.to.flat))
 }
 
 fn corners_on_page(piece: Piece, face: Face) -> List<Flat> {
@@ -79,20 +92,18 @@ type Layers {
   names: Html = "",
 }
 
-// Returns the degrees to mark on a bend, when the bends before it add up to `turned`. It's the
-// total that's rounded, so that errors don't add up around the adapter.
-fn marked_degrees(bend: Bend, turned: F64 = 0.0) -> F64 {
-  before = turned.to_degrees().round_to(2)
-  after = (turned + bend.angle).to_degrees().round_to(2)
-  (after - before).round_to(2)
-}
-
 fn angle_text(degrees: F64) -> Text {
   if degrees > 0.0 { "UP {degrees}°" } else if degrees < 0.0 { "DOWN {-degrees}°" } else { "0°" }
 }
 
-fn Layers.length_text(self, length: F64) -> Text {
-  short(length, if @tolerance < 0.1 { 2 } else { 1 })
+fn entry_text(piece: Piece, fold: Fold, tolerance: F64) -> Text {
+  "{fold.name()}: {angle_and_length(piece, fold, tolerance)}"
+}
+
+fn angle_and_length(piece: Piece, fold: Fold, tolerance: F64) -> Text {
+  (from, to) = ends_on_page(piece, fold.bend)
+  length = short((to - from).length(), if tolerance < 0.1 { 2 } else { 1 })
+  "{angle_text(fold.degrees)} · {length}"
 }
 
 fn Layers.add_line(edit self, degrees: F64, from: Flat, to: Flat) {
@@ -105,7 +116,7 @@ type Room { width: F64, from_end: F64 }
 
 // A slanted triangle's tip is beyond the edge, and only the part that's beside the edge counts.
 fn Room.beside(piece: Piece, bend: Bend, face: Face) -> Room {
-  (from, to) = (on_page(piece, bend.from.flat), on_page(piece, bend.to.flat))
+  (from, to) = ends_on_page(piece, bend)
   tip = corners_on_page(piece, face).first_where(corner => corner != from and corner != to)
     else panic("a body is made of triangles")
   length = (to - from).length()
@@ -119,52 +130,62 @@ fn Room.beside(piece: Piece, bend: Bend, face: Face) -> Room {
 // The label goes near the round opening, where the lines are farthest apart, and is sized for the
 // narrower of the two triangles beside the bend. It sits against its own line in the first of them,
 // far enough from the end for that triangle to hold it.
-fn Layers.add_body_bend(edit self, piece: Piece, bend: Bend, degrees: F64, beside: [Face]) {
-  (from, to) = (on_page(piece, bend.from.flat), on_page(piece, bend.to.flat))
-  @add_line(degrees, from, to)
+fn Layers.add_body_bend(edit self, piece: Piece, fold: Fold, first: Face, second: Face) {
+  (from, to) = ends_on_page(piece, fold.bend)
+  @add_line(fold.degrees, from, to)
 
   length = (to - from).length()
   along = (to - from) / length
-  room = Room.beside(piece, bend, beside[0])
-  width = min(room.width, Room.beside(piece, bend, beside[1]).width)
-  text = "{angle_text(degrees)} · {@length_text(length)}"
+  room = Room.beside(piece, fold.bend, first)
+  width = min(room.width, Room.beside(piece, fold.bend, second).width)
+  text = angle_and_length(piece, fold, @tolerance)
   size = min(min(max_label_size, 0.45 * width), 0.35 * length / svg.width_per_size(text))
   setback = max(1.0, 1.3 * room.from_end / room.width)
   center = to - along * size * (svg.width_per_size(text) / 2.0 + setback)
   @angles.add(svg.label(text, center + along.perpendicular() * size * 0.6, size, along))
 }
 
-fn Layers.add_flap(edit self, piece: Piece, flap: Flap) {
-  (from, to) = (on_page(piece, flap.bend.from.flat), on_page(piece, flap.bend.to.flat))
-  degrees = marked_degrees(flap.bend)
-  @add_line(degrees, from, to)
-
-  length = (to - from).length()
-  text = match flap.face.kind {
-    :lap => "LAP"
-    :round_collar => angle_text(degrees)
-    else => "{angle_text(degrees)} · {@length_text(length)}"
+fn Layers.add_collar_label(edit self, piece: Piece, fold: Fold, flap: Flap) {
+  text = match fold.series {
+    :round_collar => angle_text(fold.degrees)
+    else => angle_and_length(piece, fold, @tolerance)
   }
 
-  along = if length > flap.depth { to - from } else { (to - from).perpendicular() }
+  spot = Spot.on(piece, flap)
+  @angles.add(svg.label(text, spot.center, spot.largest_size(text), spot.along))
+}
+
+fn Layers.add_flap(edit self, piece: Piece, flap: Flap) {
+  (from, to) = ends_on_page(piece, flap.bend)
+  @add_line(marked_degrees(flap.bend), from, to)
+  if flap.face.kind is :lap {
+    spot = Spot.on(piece, flap)
+    @names.add(svg.label("LAP", spot.center, spot.largest_size("LAP"), spot.along))
+  }
+}
+
+// Where a flap's label goes: in the middle of its corners, and along its longer way.
+type Spot { center: Flat, along: Flat, corners: List<Flat> }
+
+fn Spot.on(piece: Piece, flap: Flap) -> Spot {
+  (from, to) = ends_on_page(piece, flap.bend)
+  along = if (to - from).length() > flap.depth { to - from } else { (to - from).perpendicular() }
   corners = corners_on_page(piece, flap.face)
   var center = Flat.zero()
   for corner in corners { center += corner / F64(corners.size) }
-  room = largest_size(text, center, along, corners)
-  label = svg.label(text, center, min(max_label_size, room), along)
-  if flap.face.kind is :lap { @names.add(label) } else { @angles.add(label) }
+  Spot { center, along, corners }
 }
 
-// Returns the largest size at which a label stays within a convex panel, with a little to spare.
-fn largest_size(text: Str, center: Flat, along: Flat, corners: [Flat]) -> F64 {
-  ahead = along / along.length()
+// Returns the largest size at which a label stays within the flap, with a little to spare.
+fn Spot.largest_size(self, text: Str) -> F64 {
+  ahead = @along / @along.length()
   half_width = ahead * 0.6 * svg.width_per_size(text)
   half_height = ahead.perpendicular() * 0.6
-  var size = F64.infinity()
-  for i, corner in corners {
-    edge = corners[(i + 1) % corners.size] - corner
+  var size = max_label_size
+  for i, corner in @corners {
+    edge = @corners[(i + 1) % @corners.size] - corner
     reach = edge.cross(half_width).abs() + edge.cross(half_height).abs()
-    room = edge.cross(center - corner).abs()
+    room = edge.cross(@center - corner).abs()
     if size * reach > room { size = room / reach }
   }
 

@@ -236,7 +236,8 @@ test "the drawings make the adapter when its collars are crowded" (dials: Dials)
 test "a marked length is within a fine tolerance" {
   [(_, drawing)] = drawings(Job { ..plain_job(), thickness: 0.75, tolerance: 0.02 })
     else panic("expected one piece")
-  expect drawing.count("· 300.75<") == 2  // The collars on the left and the right.
+  texts = group(drawing, each("angles", "bends"))
+  expect texts.count(text => text.contains("· 300.75<")) == 2  // The left and right collars.
 }
 
 // The round opening is small, so that there aren't too many triangles to inspect.

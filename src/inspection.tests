@@ -1,12 +1,17 @@
 // Checks a job's drawings against what was asked for, as an inspector would.
 //
-// The program only proposes where each point of an outline ends up on the adapter. Everything else
-// is read from the SVG or worked out here from the job's fields, so don't call its geometry.
+// The program only proposes where each point of an outline ends up on the adapter, and which seam
+// the summary names first. Everything else is read from the SVG or worked out here from the job's
+// fields, so don't call its geometry.
 import math { tau }
 import ./geometry { Flat, Solid }
 import ./job { Job }
 import ./piece { Piece }
-import ./printout { Label, Line, Printout, area, between, is_inside, number_between, read_footer }
+import ./polygon { Bounds }
+import ./printout {
+  Label, Line, Printout, area, between, is_inside, number_between, read_footer, read_table,
+}
+import ./seams { SeamEdge }
 
 // Coordinates are written to a micron.
 const drawing_error = 0.002
@@ -26,7 +31,9 @@ pub fn inspect(job: Job, drawings: [Text], pieces: [Piece]) {
     expect own.sum(panel => panel.labels.size) == printout.labels.size
     check_page(job, drawing, printout)
     check_no_overlap(own)
-    check_bends(job, printout, own)
+    check_table(drawing, printout)
+    lines = numbered_lines(printout, own, pieces[i].pattern.span.start)
+    check_bends(job, printout, own, lines, read_table(drawing).map(entry => entry.text))
     panels.append(own)
   }
 
@@ -135,11 +142,14 @@ fn Panel.texts(self, layer: Str) -> List<Text> {
   @labels.filter(label => label.layer == layer).map(label => label.text)
 }
 
+fn page_size(drawing: Str) -> (F64, F64) {
+  (number_between(drawing, ` width="`, `mm"`), number_between(drawing, ` height="`, `mm"`))
+}
+
 // A unit is a millimeter. The piece fits the sheet as it's drawn, and is clear of the page's edges
 // and the footer. Everything else is on the page too.
 fn check_page(job: Job, drawing: Str, printout: Printout) {
-  (width, height) =
-    (number_between(drawing, ` width="`, `mm"`), number_between(drawing, ` height="`, `mm"`))
+  (width, height) = page_size(drawing)
   expect between(drawing, `viewBox="`, `"`) == "0 0 {width} {height}"
 
   footer_top = number_between(drawing, `id="footer" transform="translate(10 `, `)"`)
@@ -158,6 +168,36 @@ fn check_page(job: Job, drawing: Str, printout: Printout) {
     expect 0.0 < part.low.x and part.high.x < width
     expect footer_top - 10.0 < part.low.y and part.high.y < height
   }
+}
+
+// The table is readable, on the page, and below everything else. Its entries are apart, it leaves
+// no room for another column, and it doesn't widen the page.
+fn check_table(drawing: Str, printout: Printout) {
+  (width, height) = page_size(drawing)
+  piece_width = Bounds.of(printout.outline).size().x
+  expect width.is_near(max(piece_width, 220.0) + 20.0, drawing_error)
+
+  footer_bottom = Bounds.of(read_footer(drawing).map(part => part.high)).high.y
+  entries = read_table(drawing)
+  var earlier_columns_end = 0.0, end = 0.0, widest = 0.0, columns = 0
+  for i, entry in entries {
+    Bounds { low, high } = entry.bounds
+    if i > 0 and entries[i - 1].bounds.low.x == low.x {
+      expect entries[i - 1].bounds.high.y < low.y
+    } else {
+      earlier_columns_end = end
+      columns += 1
+    }
+
+    expect entry.size >= 3.0
+    expect earlier_columns_end < low.x and high.x < width
+    expect footer_bottom < low.y and high.y < height
+    end = max(end, high.x)
+    widest = max(widest, high.x - low.x)
+  }
+
+  last_start = entries[entries.size - 1].bounds.low.x
+  expect columns == entries.size or last_start + 2.0 * widest + 4.0 > width - 10.0
 }
 
 // Panels are convex, so two that don't overlap are on opposite sides of an edge of one of them.
@@ -256,13 +296,49 @@ fn degrees_between(one: Panel, other: Panel) -> F64 {
   sine.atan2(one.facing().dot(other.facing())).to_degrees()
 }
 
+// Counts the lines as a worker would, from one triangle to the next, starting at this seam. Returns
+// each line with its number, in the table's order.
+fn numbered_lines(printout: Printout, panels: [Panel], start: SeamEdge) -> List<(Text, Line)> {
+  var next = panels.find_where(panel => {
+    panel.texts("letters") == [start.letter.capital()]
+      and start.has_lap == panels.any(lap => lap.role is :lap and lap.is_hinged_to(panel))
+  })
+
+  var body = List<(Text, Line)>(), collars = List<(Text, Line)>(), tabs = List<(Text, Line)>()
+  while next.take() is some(at) {
+    for line in printout.lines_of(at) {
+      if body.any(pair => pair.1 == line) { continue }
+      [beyond] =
+        printout.panels_beside(line).filter(i => i != at) else panic("a line has two sides")
+      match panels[beyond].role {
+        :body => {
+          body.push(("{body.size + 1}", line))
+          next = beyond
+        }
+        :rect_collar => collars.push(("C{collars.size + 1}", line))
+        :round_collar => tabs.push(("T{tabs.size + 1}", line))
+        :lap => {}
+      }
+    }
+  }
+
+  body + collars + tabs
+}
+
 // A label belongs to the nearest line of the panel that it's on. Each line but a lap's has one, and
-// its style and its label say how it's bent on the adapter.
-fn check_bends(job: Job, printout: Printout, panels: [Panel]) {
+// one entry in the table. Its style, its label and its entry say how it's bent on the adapter.
+fn check_bends(
+  job: Job,
+  printout: Printout,
+  panels: [Panel],
+  numbered: [(Text, Line)],
+  entries: [Text],
+) {
+  expect entries.map(entry => between(entry, "", ": ")) == numbered.map(pair => pair.0)
+
   var labeled = List<(Line, Text)>()
   for i, panel in panels {
-    corners = printout.panels[i]
-    lines = printout.lines.filter(line => corners.has(line.from) and corners.has(line.to))
+    lines = printout.lines_of(i)
     for label in panel.labels.filter(label => label.layer == "angles") {
       line = lines.min_by(line => printout.distance(line, label.center)) else panic("no line")
       labeled.push((line, label.text))
@@ -280,21 +356,23 @@ fn check_bends(job: Job, printout: Printout, panels: [Panel]) {
       continue
     }
 
-    [text] = texts else panic("a line has the labels {texts}")
+    at = numbered.find_where(pair => pair.1 == line) else panic("a line wasn't counted")
+    entry = entries[at]
     marked = match line.layer {
-      "bend-up" => number_between(text, "UP ", "°")
-      "bend-down" => -number_between(text, "DOWN ", "°")
-      else => number_between(text, "", "°")
+      "bend-up" => number_between(entry, ": UP ", "°")
+      "bend-down" => -number_between(entry, ": DOWN ", "°")
+      else => number_between(entry, ": ", "°")
     }
 
     expect (marked == 0.0) == (line.layer == "marks")
     is_in_body = one.role is :body and other.role is :body
     expect marked.is_near(degrees, if is_in_body { 0.0101 } else { 0.0051 })
-    if one.role is not :round_collar and other.role is not :round_collar {
-      length = number_between(text, "· ", "<")
-      expect length.is_near((to - from).length(), 0.05 + drawing_error)
-      expect length.is_near(hinge_between(one, other).length(), job.tolerance)
-    }
+    length = number_between(entry, "· ", "<")
+    expect length.is_near((to - from).length(), 0.05 + drawing_error)
+    expect length.is_near(hinge_between(one, other).length(), job.tolerance)
+
+    is_tab = one.role is :round_collar or other.role is :round_collar
+    expect texts == [between(entry, ": ", if is_tab { " · " } else { "<" })]
   }
 }
 

@@ -94,6 +94,12 @@ fn attribute(element: Str, name: Str) -> F64? {
   if element.contains(start) { number_between(element, start, `"`) } else { none }
 }
 
+// Returns the table's entries as they're read, down each column.
+pub fn read_table(drawing: Str) -> List<Caption> {
+  entries = group(drawing, "bends").map(element => Caption.read(element, Flat.zero(), none))
+  entries.sorted_by(entry => (entry.bounds.low.x, entry.bounds.low.y))
+}
+
 // Returns the bounds of each text and path in the footer.
 pub fn read_footer(drawing: Str) -> List<Bounds> {
   tag = between(drawing, `<g id="footer"`, ">")
@@ -127,6 +133,16 @@ fn path_bounds(path: Str, origin: Flat) -> Bounds {
   }
 
   Bounds.of(points)
+}
+
+fn Line.borders(self, corners: [Int]) -> Bool { corners.has(@from) and corners.has(@to) }
+
+pub fn Printout.lines_of(self, panel: Int) -> List<Line> {
+  @lines.filter(line => line.borders(@panels[panel]))
+}
+
+pub fn Printout.panels_beside(self, line: Line) -> List<Int> {
+  List.filled_by(@panels.size, i => i).filter(i => line.borders(@panels[i]))
 }
 
 pub fn Printout.distance(self, line: Line, point: Flat) -> F64 {

@@ -16,6 +16,14 @@ pub fn line(from: Flat, to: Flat) -> Html {
     """
 }
 
+// Writes level text whose baseline begins at `start`.
+pub fn text(words: Str, start: Flat, size: F64) -> Html {
+  """
+    <text x="{number(start.x)}" y="{number(start.y)}" font-size="{number(size)}">{words}</text>
+
+    """
+}
+
 // Writes text whose capitals are centered on `center`, parallel to `along` and never upside down.
 pub fn label(text: Str, center: Flat, size: F64, along: Flat = Flat { x: 1.0, y: 0.0 }) -> Html {
   degrees = (along.y.atan2(along.x).to_degrees() + 90.0).floor_mod(180.0) - 90.0

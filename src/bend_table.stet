@@ -1,0 +1,56 @@
+// Lays out the table of bends, which is read down each column.
+import markup
+import ./geometry { Flat }
+import ./svg
+
+const entry_size = 3.5
+const row_height = 5.0
+const column_gap = 4.0
+
+pub type BendTable { columns: List<List<Text>>, column_step: F64 }
+
+// Uses as many columns as fit in `width`.
+pub fn BendTable.new(entries: [Text], width: F64) -> BendTable {
+  longest = entries.max_by(entry => svg.width_per_size(entry)) else panic("a piece has bends")
+  column_step = entry_size * svg.width_per_size(longest) + column_gap
+  count = ((width + column_gap) / column_step).floor().to_int() else panic("the width is finite")
+  BendTable { columns: into_columns(entries, count), column_step }
+}
+
+// The first columns each take one of the entries that are left over.
+fn into_columns(entries: [Text], count: Int) -> List<List<Text>> {
+  require count > 0
+
+  var columns = List<List<Text>>(), start = 0
+  for i in 0..count {
+    end = start + (entries.size - start).ceil_div(count - i)
+    columns.push(copy entries[start..end])
+    start = end
+  }
+
+  columns
+}
+
+pub fn BendTable.height(self) -> F64 { row_height * F64(@columns[0].size) }
+
+pub fn BendTable.draw(self, top_left: Flat) -> Html {
+  var texts: Html = ""
+  for i, column in @columns {
+    for row, entry in column {
+      start = Flat { x: F64(i) * @column_step, y: F64(row) * row_height + entry_size }
+      texts.add(svg.text(entry, top_left + start, entry_size))
+    }
+  }
+
+  texts
+}
+
+expect into_columns(["a", "b", "c", "d"], 3) == [["a", "b"], ["c"], ["d"]]
+
+// Ten characters take 21.7 mm, so two columns and their gap take 47.4.
+test "another column is used as soon as it fits" {
+  entries: List<Text> = ["1", "0123456789", "3"]
+  expect BendTable(entries, 47.3).height() == 15.0
+  expect BendTable(entries, 47.5).height() == 10.0
+  expect BendTable(entries, 900.0).height() == 5.0
+}

@@ -2,8 +2,8 @@
 
 ## Open questions about the spec
 - **What if a number can't both keep the old label's size and stay on its panel?** `T100` is longer
-  than `0°`, so on a tab of a few millimeters that isn't bent, it can't. Taken as: it stays on the
-  tab, as large as fits there.
+  than `0°`, so it can't on some tabs that aren't bent, and are under 15 mm each way. Taken as: it
+  stays on the tab, as large as fits there.
 
 ## Rules that must always hold
 1. Every line on my pattern is as long as it is on the finished piece, within the tolerance. So is

@@ -14,6 +14,7 @@ import ./svg
 const margin = 10.0
 const footer_width = 220.0
 const footer_height = 36.0
+const min_whole_label_size = 2.5
 const max_label_size = 6.0
 const max_letter_size = 30.0
 
@@ -96,14 +97,12 @@ fn angle_text(degrees: F64) -> Text {
   if degrees > 0.0 { "UP {degrees}°" } else if degrees < 0.0 { "DOWN {-degrees}°" } else { "0°" }
 }
 
-fn entry_text(piece: Piece, fold: Fold, tolerance: F64) -> Text {
-  "{fold.name()}: {angle_and_length(piece, fold, tolerance)}"
-}
+fn number_and_angle(fold: Fold) -> Text { "{fold.name()}: {angle_text(fold.degrees)}" }
 
-fn angle_and_length(piece: Piece, fold: Fold, tolerance: F64) -> Text {
+fn entry_text(piece: Piece, fold: Fold, tolerance: F64) -> Text {
   (from, to) = ends_on_page(piece, fold.bend)
   length = short((to - from).length(), if tolerance < 0.1 { 2 } else { 1 })
-  "{angle_text(fold.degrees)} · {length}"
+  "{number_and_angle(fold)} · {length}"
 }
 
 fn Layers.add_line(edit self, degrees: F64, from: Flat, to: Flat) {
@@ -138,21 +137,36 @@ fn Layers.add_body_bend(edit self, piece: Piece, fold: Fold, first: Face, second
   along = (to - from) / length
   room = Room.beside(piece, fold.bend, first)
   width = min(room.width, Room.beside(piece, fold.bend, second).width)
-  text = angle_and_length(piece, fold, @tolerance)
-  size = min(min(max_label_size, 0.45 * width), 0.35 * length / svg.width_per_size(text))
+  whole = entry_text(piece, fold, @tolerance)
+  has_room = body_label_size(whole, width, length) >= min_whole_label_size
+  text = if has_room { whole } else { fold.name() }
+  size = body_label_size(text, width, length)
   setback = max(1.0, 1.3 * room.from_end / room.width)
   center = to - along * size * (svg.width_per_size(text) / 2.0 + setback)
   @angles.add(svg.label(text, center + along.perpendicular() * size * 0.6, size, along))
 }
 
+// A label is also at most a tenth as tall as its bend is long. Otherwise a number alone could be
+// set back so far that it left a stubby triangle.
+fn body_label_size(text: Str, width: F64, length: F64) -> F64 {
+  min(min(max_label_size, 0.45 * width), length * min(0.1, 0.35 / svg.width_per_size(text)))
+}
+
 fn Layers.add_collar_label(edit self, piece: Piece, fold: Fold, flap: Flap) {
-  text = match fold.series {
-    :round_collar => angle_text(fold.degrees)
-    else => angle_and_length(piece, fold, @tolerance)
+  whole = match fold.series {
+    :round_collar => number_and_angle(fold)
+    else => entry_text(piece, fold, @tolerance)
   }
 
   spot = Spot.on(piece, flap)
-  @angles.add(svg.label(text, spot.center, spot.largest_size(text), spot.along))
+  whole_size = spot.largest_size(whole)
+  (text, size) = if whole_size >= min_whole_label_size {
+    (whole, whole_size)
+  } else {
+    (fold.name(), spot.number_size(fold))
+  }
+
+  @angles.add(svg.label(text, spot.center, size, spot.along))
 }
 
 fn Layers.add_flap(edit self, piece: Piece, flap: Flap) {
@@ -177,9 +191,10 @@ fn Spot.on(piece: Piece, flap: Flap) -> Spot {
 }
 
 // Returns the largest size at which a label stays within the flap, with a little to spare.
-fn Spot.largest_size(self, text: Str) -> F64 {
+// `spare_width` is the share of its width that's kept clear at each end.
+fn Spot.largest_size(self, text: Str, spare_width: F64 = 0.1) -> F64 {
   ahead = @along / @along.length()
-  half_width = ahead * 0.6 * svg.width_per_size(text)
+  half_width = ahead * (0.5 + spare_width) * svg.width_per_size(text)
   half_height = ahead.perpendicular() * 0.6
   var size = max_label_size
   for i, corner in @corners {
@@ -190,6 +205,13 @@ fn Spot.largest_size(self, text: Str) -> F64 {
   }
 
   size
+}
+
+// A number alone is no smaller than the bare angle would be. It can be the longer of the two, as
+// T100 is beside 0°, and then it uses up its spare width, but still stays on the flap.
+fn Spot.number_size(self, fold: Fold) -> F64 {
+  wanted = max(@largest_size(fold.name()), @largest_size(angle_text(fold.degrees)))
+  min(wanted, @largest_size(fold.name(), spare_width: 0.01))
 }
 
 // Names a flat's side, and letters its seam if it has one, within the largest circle that it holds.

@@ -5,7 +5,9 @@ import ./inspection { inspect, is_side_name }
 import ./measures { Heading, Length, Offset, Rectangle, Tilt }
 import ./pattern { Pattern }
 import ./polygon { Bounds, crosses_itself }
-import ./printout { Printout, between, group, is_inside, number_between, read_outline, read_point }
+import ./printout {
+  Label, Printout, between, group, is_inside, number_between, read_outline, read_point,
+}
 import ./samples { Dials, plain_job, skewed_job }
 import ./seams { Plan }
 import ./split { split }
@@ -106,7 +108,8 @@ fn Crease.distance_to(self, point: Flat) -> F64 {
   ).length()
 }
 
-// Each bend's way comes from the style of its line, and its angle from the label beside it.
+// Each bend's way comes from the style of its line, and its angle from the label beside it, or
+// from the table if that's only a number.
 fn read_creases(drawing: Str) -> List<Crease> {
   var lines = List<Crease>()
   for (id, way) in [("bend-up", 1.0), ("bend-down", -1.0), ("marks", 0.0)] {
@@ -119,14 +122,16 @@ fn read_creases(drawing: Str) -> List<Crease> {
     }
   }
 
-  group(drawing, "angles").map(label => {
-    center = read_point(between(label, "translate(", ")"), " ")
+  entries = Map.of(group(drawing, "bends"), entry => (between(entry, ">", ":"), entry))
+  group(drawing, "angles").map(shown => {
+    center = read_point(between(shown, "translate(", ")"), " ")
+    label = entries.get(between(shown, ">", "<")) else shown
     line = lines.min_by(line => line.distance_to(center)) else panic("there are no lines")
     if label.contains("·") {
       expect number_between(label, "· ", "<").is_near((line.to - line.from).length(), 0.052)
     }
 
-    word = if line.angle > 0.0 { ">UP " } else if line.angle < 0.0 { ">DOWN " } else { ">" }
+    word = if line.angle > 0.0 { ": UP " } else if line.angle < 0.0 { ": DOWN " } else { ": " }
     Crease { ..line, angle: line.angle * number_between(label, word, "°") * pi / 180.0 }
   })
 }
@@ -258,6 +263,62 @@ test "the drawings show two letters and one lap for each seam" (dials: Dials) {
     all.flat_map(((_, drawing)) => group(drawing, "letters").map(text => between(text, ">", "<")))
   expect letters.sorted().join("") == "AABBCCDD"[..2 * all.size]
   expect all.sum(((_, drawing)) => drawing.count(">LAP<")) == all.size
+}
+
+fn bend_labels(job: Job) -> List<Label> {
+  labels = drawings(job).flat_map(((_, drawing)) => Printout.read(drawing).labels)
+  labels.filter(label => label.layer == "angles")
+}
+
+test "labels with room are whole and readable" {
+  (rect_collar, round_collar, count) = each((0.0, 0.0, 56), (25.0, 50.0, 113))
+  labels = bend_labels(Job { ..plain_job(), thickness: 0.8, rect_collar, round_collar })
+  expect labels.size == count
+  expect labels.all(label => label.text.contains("°") and label.size >= 2.5)
+}
+
+test "a number alone uses the room that its whole label lacked" {
+  labels = bend_labels(Job { ..plain_job(), round_collar: 15.0 })
+  tabs = labels.filter(label => label.text.starts_with("T"))
+  expect tabs.size == 52
+  expect tabs.all(label => not label.text.contains(":") and label.size >= 4.0)
+}
+
+// The sizes are those that these tabs' labels had as a bare 0°.
+test "an unbent tab's number is as large as its angle was, unless it would leave the tab" {
+  roomy = Job {
+    ..plain_job(),
+    rect: Rectangle { width: 250.0, depth: 150.0 },
+    round: 125.0,
+    height: 600.0,
+    offset: Offset { right: 0.0, back: 100.0 },
+    thickness: 0.8,
+    sheet: Rectangle { width: 2500.0, depth: 1250.0 },
+    round_collar: 5.0,
+  }
+
+  expect bend_labels(roomy).any(label => label.text == "T36" and label.size == 4.167)
+
+  cramped = Job { ..roomy, round_collar: 8.0 }
+  expect bend_labels(cramped).any(label => label.text == "T36" and 4.167 < label.size < 6)
+  pieces = split(cramped)
+  inspect(cramped, draw_all(cramped, pieces), pieces)
+}
+
+test "numbers stay by their lines on an adapter of a few millimeters" (dials: Dials) {
+  full = dials.job() else return
+  job = Job {
+    ..full,
+    rect: Rectangle { width: full.rect.width / 40.0, depth: full.rect.depth / 40.0 },
+    round: full.round / 40.0,
+    height: full.height / 40.0,
+    offset: Offset { right: full.offset.right / 40.0, back: full.offset.back / 40.0 },
+    thickness: full.thickness / 40.0,
+    round_collar: 0.0,
+  }
+
+  pieces = split(job) catch _ { return }
+  inspect(job, draw_all(job, pieces), pieces)
 }
 
 test "seam letters and side names are large on roomy flats" {

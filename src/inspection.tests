@@ -326,7 +326,8 @@ fn numbered_lines(printout: Printout, panels: [Panel], start: SeamEdge) -> List<
 }
 
 // A label belongs to the nearest line of the panel that it's on. Each line but a lap's has one, and
-// one entry in the table. Its style, its label and its entry say how it's bent on the adapter.
+// one entry in the table. Its style and its entry say how it's bent on the adapter. Its label says
+// the same in readable type, or else is just its number.
 fn check_bends(
   job: Job,
   printout: Printout,
@@ -336,12 +337,12 @@ fn check_bends(
 ) {
   expect entries.map(entry => between(entry, "", ": ")) == numbered.map(pair => pair.0)
 
-  var labeled = List<(Line, Text)>()
+  var labeled = List<(Line, Label)>()
   for i, panel in panels {
     lines = printout.lines_of(i)
     for label in panel.labels.filter(label => label.layer == "angles") {
       line = lines.min_by(line => printout.distance(line, label.center)) else panic("no line")
-      labeled.push((line, label.text))
+      labeled.push((line, label))
     }
   }
 
@@ -350,9 +351,9 @@ fn check_bends(
     [one, other] = panels.filter(panel => panel.drawn.has(from) and panel.drawn.has(to))
       else panic("a line has two sides")
     degrees = degrees_between(one, other)
-    texts = labeled.filter(pair => pair.0 == line).map(pair => pair.1)
+    labels = labeled.filter(pair => pair.0 == line).map(pair => pair.1)
     if one.role is :lap or other.role is :lap {
-      expect line.layer == "marks" and degrees.abs() < 1e-4 and texts == []
+      expect line.layer == "marks" and degrees.abs() < 1e-4 and labels == []
       continue
     }
 
@@ -372,7 +373,9 @@ fn check_bends(
     expect length.is_near(hinge_between(one, other).length(), job.tolerance)
 
     is_tab = one.role is :round_collar or other.role is :round_collar
-    expect texts == [between(entry, ": ", if is_tab { " · " } else { "<" })]
+    whole = if is_tab { between(entry, "", " · ") } else { entry }
+    [label] = labels else panic("{entry} has {labels.size} labels")
+    expect label.text == whole and label.size >= 2.5 or label.text == numbered[at].0
   }
 }
 

@@ -4,7 +4,8 @@ import server/scenarios {
 }
 import ./inspection { inspect }
 import ./measures { Heading, Offset, Rectangle }
-import ./samples { skewed_job }
+import ./printout { Printout, between, read_table }
+import ./samples { plain_job, skewed_job }
 
 const plain = "out --rect 400x300 --round 250 --height 300 --thickness 0.8 --sheet 2000x1000"
 
@@ -83,6 +84,136 @@ test "the sides and the defaults mean what the README says" with scenarios {
   with_tool(() => {
     expect run_command("{plain} --tilt 15 {option}").exit_code == 0
     inspect(job, saved_drawings(), split(job))
+  })
+}
+
+fn numbers(prefix: Str, count: Int) -> List<Text> { List.filled_by(count, i => "{prefix}{i + 1}") }
+
+// `counts` has the body's bends, the rectangular collar's folds, and the tabs.
+fn expect_table(drawing: Str, counts: (Int, Int, Int), among: [Str]) {
+  entries = read_table(drawing).map(entry => entry.text)
+  expect entries.map(entry => between(entry, "", ":"))
+    == numbers("", counts.0) + numbers("C", counts.1) + numbers("T", counts.2)
+  for entry in among { expect entries.has(entry) }
+}
+
+test "a bend with no room for its label is read from the table" with scenarios {
+  with_tool(() => {
+    shape = "--rect 500x300 --round 200 --height 120 --offset 350,100"
+    result = run_command("out {shape} --thickness 0.8 --sheet 2500x1250")
+    expect result.exit_code == 0
+    expect result.stdout == """
+      500x300 to Ø200, height 120, offset 350,100, 0.8 mm metal
+      1 piece for a 2500x1250 sheet
+        piece-1.svg  802.8x663.1, 52 bends, from A (right) to A (right, lap)
+        view.svg     the finished adapter
+
+      """
+    [drawing] = saved_drawings() else panic("expected one piece")
+    expect_table(drawing, (52, 5, 48), [
+      "1: UP 2° · 238.6",
+      "15: UP 34.77° · 601.4",
+      "C1: DOWN 59.04° · 150.4",
+      "T1: UP 58.56° · 13.1",
+      "T48: UP 56.77° · 13.1",
+    ])
+    labels = Printout.read(drawing).labels.map(label => label.text)
+    expect labels.has("1: UP 2° · 238.6") and labels.has("15")
+  })
+}
+
+test "each piece numbers its own bends, from its first seam" with scenarios {
+  with_tool(() => {
+    shape = "--rect 400x300 --round 250 --height 300 --offset 120,-45 --tilt 20 --toward 90"
+    result = run_command("out {shape} --thickness 0.8 --sheet 1000x600")
+    expect result.exit_code == 0
+    expect result.stdout == """
+      400x300 to Ø250, height 300, offset 120,-45, tilt 20° toward back, 0.8 mm metal
+      2 pieces for a 1000x600 sheet
+        piece-1.svg  700.1x394.5, 29 bends, from A (front) to B (back, lap)
+        piece-2.svg  601.5x496.3, 29 bends, from B (back) to A (front, lap)
+        view.svg     the finished adapter
+
+      """
+    [first, second] = saved_drawings() else panic("expected two pieces")
+    expect_table(first, (29, 3, 27), [
+      "1: UP 3.18° · 352.4",
+      "C1: DOWN 2.08° · 200.4",
+      "T1: UP 21.32° · 14.5",
+    ])
+    expect_table(second, (29, 3, 27), [
+      "1: UP 4.08° · 418.1",
+      "C1: UP 16.79° · 200.4",
+      "T1: DOWN 39.86° · 14.9",
+    ])
+  })
+}
+
+test "without collars, the table has just the body's bends" with scenarios {
+  with_tool(() => {
+    shape = "--rect 400x300 --round 250 --height 300"
+    result =
+      run_command("out {shape} --thickness 0.8 --sheet 2000x1000 --rect-collar 0 --round-collar 0")
+    expect result.exit_code == 0
+    expect result.stdout == """
+      400x300 to Ø250, height 300, 0.8 mm metal
+      1 piece for a 2000x1000 sheet
+        piece-1.svg  1161.1x475.8, 56 bends, from A (front) to A (front, lap)
+        view.svg     the finished adapter
+
+      """
+    expect_table(saved_drawings()[0], (56, 0, 0), ["1: UP 4.13° · 361.6"])
+  })
+}
+
+test "a long table and the footer are both on the page" with scenarios {
+  with_tool(() => {
+    shape = "--rect 400x300 --round 250 --height 300"
+    result = run_command("out {shape} --thickness 0.8 --sheet 2000x1000 --tolerance 0.02")
+    expect result.exit_code == 0
+    expect result.stdout == """
+      400x300 to Ø250, height 300, 0.8 mm metal
+      1 piece for a 2000x1000 sheet
+        piece-1.svg  1202.6x515, 300 bends, from A (front) to A (front, lap)
+        view.svg     the finished adapter
+
+      """
+    expect_table(saved_drawings()[0], (300, 5, 296), [
+      "1: UP 0.73° · 361.64",
+      "T296: DOWN 5.17° · 2.66",
+    ])
+    job = Job { ..plain_job(), thickness: 0.8, tolerance: 0.02 }
+    inspect(job, saved_drawings(), split(job))
+  })
+}
+
+test "deep tabs aren't cut back to save a split" with scenarios {
+  with_tool(() => {
+    shape = "--rect 400x300 --round 80 --height 150"
+    result = run_command("out {shape} --thickness 0.8 --sheet 2500x1250 --round-collar 50")
+    expect result.exit_code == 0
+    expect result.stdout == """
+      400x300 to Ø80, height 150, 0.8 mm metal
+      2 pieces for a 2500x1250 sheet
+        piece-1.svg  491.1x299.5, 18 bends, from A (front) to B (back, lap)
+        piece-2.svg  491.1x299.5, 18 bends, from B (back) to A (front, lap)
+        view.svg     the finished adapter
+      note: a tab of the round collar has room for only 47.01 of its 50 mm, and comes to a point
+
+      """
+    expect saved_drawings().size == 2
+    for drawing in saved_drawings() {
+      expect_table(drawing, (18, 3, 16), ["T1: DOWN 40.72° · 7.9"])
+    }
+  })
+}
+
+test "tabs that overlap even in four pieces are refused" with scenarios {
+  with_tool(() => {
+    shape = "--rect 400x300 --round 80 --height 150"
+    result = run_command("out {shape} --thickness 0.8 --sheet 2500x1250 --round-collar 60")
+    expect result.exit_code == 1 and result.stdout == "" and result.stderr.contains("overlaps")
+    expect all_in_folder() == []
   })
 }
 

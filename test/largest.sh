@@ -18,3 +18,16 @@ cat out/piece-*.svg | awk -F '"' '
     error = total - 100001 * atan2(0, -1)
     if (error < -0.01 || error > 0.01) { print "the round opening is off by " error " mm"; exit 1 }
   }'
+
+# Each piece's table has an entry for every line but its lap's, and they're all on the page.
+for piece in out/piece-*.svg; do
+  awk -F '"' '
+    /^<svg / { width = $4 + 0; height = $6 + 0 }
+    /^<line / { folds++ }
+    />LAP</ { folds-- }
+    /^<g / { in_table = $2 == "bends" }
+    in_table && /^<text / && $2 < width && $4 < height { entries++ }
+    END {
+      if (entries != folds) { print FILENAME " lists " entries " of its " folds " folds"; exit 1 }
+    }' "$piece"
+done

@@ -11,6 +11,9 @@ pub type BendTable { columns: List<List<Text>>, column_step: F64 }
 
 // Uses as many columns as fit in `width`.
 pub fn BendTable.new(entries: [Text], width: F64) -> BendTable {
+  // Reading down each column gives every entry once, in order.
+  claim result.columns.flat_map(column => column) == entries
+
   longest = entries.max_by(entry => svg.width_per_size(entry)) else panic("a piece has bends")
   column_step = entry_size * svg.width_per_size(longest) + column_gap
   count = ((width + column_gap) / column_step).floor().to_int() else panic("the width is finite")
@@ -20,9 +23,19 @@ pub fn BendTable.new(entries: [Text], width: F64) -> BendTable {
 // The first columns each take one of the entries that are left over.
 fn into_columns(entries: [Text], count: Int) -> List<List<Text>> {
   require count > 0
+  claim result.flat_map(column => column) == entries
 
+  // The page is made tall enough for the first column, so no other may be longer.
+  claim every column in result { column.size <= result[0].size }
+
+  spec rows = entries.size.ceil_div(count)
   var columns = List<List<Text>>(), start = 0
   for i in 0..count {
+    invariant 0 <= start <= entries.size and columns.flat_map(column => column) == entries[..start]
+    invariant entries.size - start <= (count - i) * rows
+    invariant columns.size == i and (i == 0 or columns[0].size == rows)
+    invariant every column in columns { column.size <= rows }
+
     end = start + (entries.size - start).ceil_div(count - i)
     columns.push(copy entries[start..end])
     start = end

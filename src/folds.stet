@@ -17,9 +17,40 @@ pub data Fold { series: Series, number: Int, bend: Bend, degrees: F64, place: Pl
 
 pub fn Fold.name(self) -> Text { "{@series.prefix}{@number}" }
 
+spec fn Fold.is_for(self, bend: Bend, series: Series, number: Int) -> Bool {
+  identical(@bend, bend) and @series == series and @number == number
+}
+
 // Each series runs from the piece's first seam to its last. The flaps follow the outline, which
 // comes back along the round opening, so the tabs are reversed.
 pub fn number_folds(pattern: Pattern) -> List<Fold> {
+  spec bends = pattern.body.bends
+  spec on_rect = pattern.flaps.filter(flap => flap.face.kind is :rect_collar)
+  spec on_round = pattern.flaps.filter(flap => flap.face.kind is :round_collar)
+
+  // Each bend and each collar's fold is listed, in order, and nothing else is.
+  claim result.size == bends.size + on_rect.size + on_round.size
+  claim every i, bend in bends { result[i].is_for(bend, :body, i + 1) }
+  claim every i, flap in on_rect {
+    result[bends.size + i].is_for(flap.bend, :rect_collar, i + 1)
+  }
+
+  claim every i, flap in on_round {
+    result[result.size - 1 - i].is_for(flap.bend, :round_collar, on_round.size - i)
+  }
+
+  // A number never leads to two entries.
+  claim every j, later in result {
+    every i in 0..j {
+      result[i].series != later.series or result[i].number != later.number
+    }
+  }
+
+  // A number is never put on another line's flap.
+  claim every fold in result {
+    if fold.place is :flap(flap) { identical(flap.bend, fold.bend) }
+  }
+
   collars = pattern.flaps.filter(flap => flap.face.kind is :rect_collar)
   tabs = pattern.flaps.filter(flap => flap.face.kind is :round_collar)
   body_folds(pattern.body)

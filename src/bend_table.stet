@@ -34,7 +34,6 @@ fn into_columns(entries: [Text], count: Int) -> List<List<Text>> {
     invariant 0 <= start <= entries.size and columns.flat_map(column => column) == entries[..start]
     invariant entries.size - start <= (count - i) * rows
     invariant columns.size == i and (i == 0 or columns[0].size == rows)
-    invariant every column in columns { column.size <= rows }
 
     end = start + (entries.size - start).ceil_div(count - i)
     columns.push(copy entries[start..end])

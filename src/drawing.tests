@@ -305,6 +305,39 @@ test "an unbent tab's number is as large as its angle was, unless it would leave
   inspect(cramped, draw_all(cramped, pieces), pieces)
 }
 
+// The round opening passes just over each corner, so the bends there are short for their triangles.
+fn stubby_job() -> Job {
+  Job {
+    ..plain_job(),
+    rect: Rectangle { width: 100.0, depth: 100.0 },
+    round: 140.0,
+    height: 4.0,
+    round_collar: 0.0,
+    tolerance: 5.0,
+  }
+}
+
+test "numbers stay by their lines on stubby triangles" {
+  job = stubby_job()
+  pieces = split(job)
+  inspect(job, draw_all(job, pieces), pieces)
+}
+
+// The sizes are those that these labels had before they were numbered.
+test "a bend's number alone is no smaller than its label was" {
+  narrow = Job {
+    ..plain_job(),
+    rect: Rectangle { width: 500.0, depth: 300.0 },
+    round: 200.0,
+    height: 120.0,
+    offset: Offset { right: 350.0, back: 100.0 },
+    thickness: 0.8,
+  }
+
+  expect bend_labels(narrow).any(label => label.text == "15" and label.size >= 1.159)
+  expect bend_labels(stubby_job()).any(label => label.text == "1" and label.size >= 2.05)
+}
+
 test "numbers stay by their lines on an adapter of a few millimeters" (dials: Dials) {
   full = dials.job() else return
   job = Job {

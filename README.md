@@ -2,8 +2,8 @@
 
 Develops an offset, tilted square-to-round duct adapter into flat sheet metal patterns. It divides
 the surface into narrow triangles, lays them flat at their true lengths, and writes a full-size SVG
-for each piece, with bend lines, angles, collars and seam laps, and a small view of the finished
-adapter. It makes one piece if that fits your sheet, or else two, or else four.
+for each piece, with bend lines, angles, collars, seam laps and a table of bends, and a small view of
+the finished adapter. It makes one piece if that fits your sheet, or else two, or else four.
 
 ## Running it
 Build it with `stet build`, which writes tmp/main. Then name a folder for the drawings:
@@ -40,8 +40,16 @@ summary can't be written, it exits with 101.
 ## Reading a pattern
 The drawing shows the **inside** of the adapter. Print it at 100%, and check the 100 mm bar.
 - Cut the black outline, which is alone in the SVG group `cut`.
-- Bend blue lines up, toward you, and red lines down. `UP 7.12° · 338.7` means a bend of 7.12° from
-  flat, on a line that's 338.7 mm long.
+- Bend blue lines up, toward you, and red lines down. `3: UP 7.12° · 338.7` means that bend 3 is
+  7.12° from flat, on a line that's 338.7 mm long.
+- The body's bends are numbered `1`, `2`, …, the rectangular collar's folds `C1`, `C2`, …, and the
+  round collar's tabs `T1`, `T2`, …. Each series runs from the seam after "from" in the piece's
+  summary line to the seam after "to".
+- The table below the footer, in the SVG group `bends`, gives each one's angle and length in 3.5 mm
+  type. A label that would be under 2.5 mm shows just its number, so look that up in the table.
+- **On a very narrow panel even the number is tiny,** so count from a neighbor or from the seam. It's
+  under 2.5 mm if a triangle beside the bend is under about 5.5 mm wide, if the bend is under 25 mm
+  long, or if a tab has less room than about 3 by 6 mm.
 - Green lines are only marks. Put each `LAP` inside the edge that has the same letter, with that
   edge on the green line.
 
@@ -60,6 +68,9 @@ The drawing shows the **inside** of the adapter. Print it at 100%, and check the
 - The search for crossings misses none that comparing every two edges would find, and reports none
   that isn't there. The formula for whether two edges cross is only tested, and edges that just touch
   don't count.
+- The list that a piece's labels and table are made from has each of its bends and collar folds once,
+  in order, and no two in a series have the same number. Dividing the table into columns keeps every
+  entry, in order. An entry's words and figures, and where anything is on the page, are only tested.
 - What's saved is the drawing of each of those pieces, under its own number, and the view, for the
   job and the folder that were read from the command line. A job only exits with 0 if they were all
   saved, and a refused job writes and removes nothing. The files' names and what's in a drawing are
@@ -82,12 +93,19 @@ The drawing shows the **inside** of the adapter. Print it at 100%, and check the
   - the panels cover the adapter once, and don't overlap on the sheet;
   - each bend has the right style and angle, and the drawing shows the inside;
   - each side's name, seam letter and lap is on the right panel, and no label leaves its panel;
+  - counting lines from the seam gives the table's numbers, each entry has its own line's direction,
+    angle and length, and each label is either that line's number or whole and at least 2.5 mm;
+  - everything is on the page, and the table's entries are at least 3 mm and cover nothing;
+  - on a flat that holds a 40 mm circle, a seam's letter is at least 10 mm, and a side's name 3 mm;
   - collars and laps are as deep as was asked, unless they come to a point.
 - Folding a drawing by its labels makes the adapter, and not its mirror image. Marked angles are
   rounded, so generated jobs are held to 1 mm, whatever their tolerance.
+- On a few jobs, labels with room are whole, and a number alone is no smaller than the label would be
+  without it. A small tab that isn't bent can be an exception (see NOTES.md).
 - The page is full size, its bar is 100 mm long, and its key matches its lines.
 - The folder never holds drawings of two jobs, even if the disk or the power fails, the run is
   killed, or two runs share it.
 - Reading the options, the limits at which openings collide, the view and the summary.
 
-Nothing checks that a label is large enough to read. No pattern has been tried in metal.
+The tests estimate the width of text, since the font is the viewer's own. Nothing checks that a bend's
+label is clear of the other words on its panel. No pattern has been tried in metal.

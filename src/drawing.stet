@@ -141,7 +141,11 @@ fn Layers.add_body_bend(edit self, piece: Piece, fold: Fold, first: Face, second
   has_room = body_label_size(whole, width, length) >= min_whole_label_size
   text = if has_room { whole } else { fold.name() }
   size = body_label_size(text, width, length)
-  setback = max(1.0, 1.3 * room.from_end / room.width)
+
+  // How many times its size the triangle has to be wide, where the label begins. A number ends
+  // there too, so it needs more, or it would sit almost midway between two lines.
+  clearance = if has_room { 1.3 } else { 1.6 }
+  setback = max(1.0, clearance * room.from_end / room.width)
   center = to - along * size * (svg.width_per_size(text) / 2.0 + setback)
   @angles.add(svg.label(text, center + along.perpendicular() * size * 0.6, size, along))
 }

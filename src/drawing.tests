@@ -323,6 +323,23 @@ test "numbers stay by their lines on stubby triangles" {
   inspect(job, draw_all(job, pieces), pieces)
 }
 
+test "numbers stay by their lines on slanted slivers" {
+  job = Job {
+    ..plain_job(),
+    rect: Rectangle { width: 2.0, depth: 2.0 },
+    round: 1.5,
+    height: 0.25,
+    offset: Offset { right: 0.0, back: -6.0 },
+    thickness: 0.01078125,
+    sheet: Rectangle { width: 400.0, depth: 300.0 },
+    rect_collar: 0.0,
+    round_collar: 0.0,
+  }
+
+  pieces = split(job)
+  inspect(job, draw_all(job, pieces), pieces)
+}
+
 // The sizes are those that these labels had before they were numbered.
 test "a bend's number alone is no smaller than its label was" {
   narrow = Job {

@@ -108,4 +108,5 @@ The drawing shows the **inside** of the adapter. Print it at 100%, and check the
 - Reading the options, the limits at which openings collide, the view and the summary.
 
 The tests estimate the width of text, since the font is the viewer's own. Nothing checks that a bend's
-label is clear of the other words on its panel. No pattern has been tried in metal.
+label is clear of the other words on its panel. Coordinates are rounded to 0.001 mm, so a number under
+0.01 mm may stray over a line. No pattern has been tried in metal.

@@ -367,8 +367,9 @@ test "numbers stay by their lines on an adapter of a few millimeters" (dials: Di
     round_collar: 0.0,
   }
 
+  // Coordinates are rounded to a micron, which is more than a label of a few microns has to spare.
   pieces = split(job) catch _ { return }
-  inspect(job, draw_all(job, pieces), pieces)
+  inspect(job, draw_all(job, pieces), pieces, speck_size: 0.01)
 }
 
 test "seam letters and side names are large on roomy flats" {

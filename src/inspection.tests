@@ -17,13 +17,14 @@ import ./seams { SeamEdge }
 const drawing_error = 0.002
 const arithmetic_error = 1e-6
 
-pub fn inspect(job: Job, drawings: [Text], pieces: [Piece]) {
+// A bend's number that's under `speck_size` has to be there, but its position isn't judged.
+pub fn inspect(job: Job, drawings: [Text], pieces: [Piece], speck_size: F64 = 0.0) {
   expect drawings.size == pieces.size
 
   adapter = Adapter.of(job)
   var panels = List<Panel>()
   for i, drawing in drawings {
-    printout = Printout.read(drawing)
+    printout = Printout.read(drawing, speck_size)
     solids = proposed_solids(pieces[i])
     expect printout.outline.size == solids.size
     own = printout.panels.map(corners => Panel.of(i + 1, printout, corners, solids, adapter))
@@ -374,7 +375,8 @@ fn check_bends(
 
     is_tab = one.role is :round_collar or other.role is :round_collar
     whole = if is_tab { between(entry, "", " · ") } else { entry }
-    [label] = labels else panic("{entry} has {labels.size} labels")
+    specks = printout.specks.filter(speck => speck.text == numbered[at].0)
+    [label] = (labels + specks) else panic("{entry} has {labels.size} labels")
     expect label.text == whole and label.size >= 2.5 or label.text == numbered[at].0
   }
 }

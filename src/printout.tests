@@ -48,9 +48,10 @@ pub data Printout {
   lines: List<Line>,
   panels: List<List<Int>>,
   labels: List<Label>,
+  specks: List<Label>,  // Bends' labels that are set apart for being under `speck_size`.
 }
 
-pub fn Printout.read(drawing: Str) -> Printout {
+pub fn Printout.read(drawing: Str, speck_size: F64 = 0.0) -> Printout {
   outline = read_outline(drawing)
   lines = ["bend-up", "bend-down", "marks"].flat_map(layer => {
     group(drawing, layer).map(line => {
@@ -64,7 +65,7 @@ pub fn Printout.read(drawing: Str) -> Printout {
     })
   })
 
-  labels = ["angles", "letters", "names"].flat_map(layer => {
+  var labels = ["angles", "letters", "names"].flat_map(layer => {
     group(drawing, layer).map(label => {
       center = read_point(between(label, "translate(", ")"), " ")
       along = direction(-number_between(label, "rotate(", ")").to_radians())
@@ -73,7 +74,9 @@ pub fn Printout.read(drawing: Str) -> Printout {
     })
   })
 
-  Printout { panels: divide(outline, lines), outline, lines, labels }
+  specks = labels.filter(label => label.layer == "angles" and label.size < speck_size)
+  labels.retain(label => not specks.has(label))
+  Printout { panels: divide(outline, lines), outline, lines, labels, specks }
 }
 
 // Text that isn't on the pattern. Its bounds are on the page, where y runs down.

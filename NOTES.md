@@ -1,9 +1,7 @@
 # Notes
 
 ## Open questions about the spec
-- **What if a number can't both keep the old label's size and stay on its panel?** `T100` is longer
-  than `0°`, so it can't on some tabs that aren't bent, and are under 15 mm each way. Taken as: it
-  stays on the tab, as large as fits there.
+None.
 
 ## Rules that must always hold
 1. Every line on my pattern is as long as it is on the finished piece, within the tolerance. So is
@@ -13,11 +11,15 @@
 4. Every piece fits my sheet, and no part of it overlaps another.
 5. Each seam has exactly one lap and two matching letters.
 6. The pieces make up the whole adapter, with nothing missing and nothing twice.
-7. My output folder never holds patterns from two different jobs.
+7. My output folder never holds drawings or tiles from two different jobs.
 8. Every bend and collar fold is in its piece's table exactly once, with its own direction, angle and
    length, large enough to read on paper.
 9. A number on the pattern leads me to that very line's entry.
 10. Nothing on a page runs off it, and the table covers nothing.
+11. Joined at their crosses, a piece's tiles make its whole full-size pattern, with nothing missing,
+    shifted or mirrored.
+12. With only the pages of tiles.html, I can read every bend's entry.
+13. The paper never changes the split or the other drawings.
 
 ## Other rules
 - Seams run up the middles of the flat sides, so that a lap lies flat. "Fewer pieces won't fit" is
@@ -51,7 +53,8 @@
   from T1, from the seam after "from" in its summary line to the seam after "to". A fold of 0° is
   numbered too, and a lap's line isn't.
 - A label begins with its number. One that would be under 2.5 mm shows the number alone, no smaller
-  than the label would be without its number. Text sizes are font sizes, printed at 100%.
+  than the label would be without its number. But a number stays on its tab, so on a small one that
+  isn't bent, `T100` can be smaller than `0°` would be. Text sizes are font sizes, printed at 100%.
 - A bend's label is on a panel beside it, and nearer to it than to that panel's other lines. No
   label runs over a cut or a bend.
 - The table is below the footer, and lists the body's bends, the C's and then the T's, down each
@@ -64,3 +67,22 @@
 - A run also removes the hidden, unfinished files that a killed run left in the folder.
 - A refused job leaves the folder as it was. If the sheet is too small, the message names a size
   that's enough, though it may not be the smallest.
+- Each page of tiles.html fills one piece of the paper, with no ink within 7 mm of an edge, and none is
+  blank. For each piece come its guide and then its tiles, row by row.
+- Cells are the paper's size less 40 mm each way. Their grid starts at the top left corner of the
+  outline's bounding box, as the piece lies in its SVG. Rows and columns count from 1.
+- A cell gets a tile exactly when some of the piece's area is in it. That's judged on the outline as
+  it's drawn, to a micron, so a cell that the outline only touches gets none.
+- The whole job is portrait or landscape, whichever takes fewer tiles. A tie is portrait.
+- A tile shows its cell, centered and full size, and 5 mm beyond it, without the footer or the table.
+- Where two tiles meet, both have a trim line on the border, and two matching crosses on it, at least
+  100 mm apart, even if no metal crosses there. In black and white, these look like no pattern line.
+- A tile's margin has the job's description, the tile's name, each neighbor's row and column, and
+  100 mm bars across and down.
+- A guide has the job's description, the key, how to join tiles, a map with numbered rows and columns,
+  the check length and the piece's whole table, on further pages if needed.
+- The check length is the distance between the outline's two farthest points, to 0.1 mm. Both are
+  ringed on the map and on the tiles.
+- Entries and tiles' names are at least 3 mm. A long description is made smaller to fit.
+- The summary names the paper as `A4`, `A3` or `letter`, or, if it was given as two lengths, with its
+  short side first. Neither its count nor the limit of 300 tiles includes the guides.

@@ -18,55 +18,40 @@ const min_whole_label_size = 2.5
 const max_label_size = 6.0
 const max_letter_size = 30.0
 
-// Each kind of line is in a group of its own, so that a cutter can be given just the outline.
 pub fn draw_piece(job: Job, piece: Piece, number: Int, count: Int) -> Html {
-  name = "piece {number} of {count}"
-  var layers = Layers { tolerance: job.tolerance }
-  folds = number_folds(piece.pattern)
-  for fold in folds {
-    match fold.place {
-      :between(first, second) => layers.add_body_bend(piece, fold, first, second)
-      :flap(flap) => layers.add_collar_label(piece, fold, flap)
-    }
-  }
-
-  for flap in piece.pattern.flaps { layers.add_flap(piece, flap) }
-  for i, face in piece.pattern.body.faces {
-    layers.add_face(piece, face, if i == 0 { [name, "inside"] } else { [] })
-  }
-
+  name = piece_name(number, count)
+  layers = Layers(job, piece, name)
   size = piece.placement.size
   inner_width = max(size.x, footer_width)
-  bends = BendTable(folds.map(fold => entry_text(piece, fold, job.tolerance)), inner_width)
+  bends = BendTable(table_entries(job, piece), inner_width)
   footer_top = size.y + 2.0 * margin
   table_top = footer_top + footer_height
   width = svg.number(inner_width + 2.0 * margin)
   height = svg.number(table_top + bends.height() + margin)
-  outline = svg.points(piece.pattern.outline.map(point => on_page(piece, point)))
+  cut: Html = """
+    <polygon points="{svg.points(outline_on_page(piece))}"/>
+
+    """
   """
     <svg xmlns="http://www.w3.org/2000/svg" width="{width}mm" height="{height}mm" viewBox="0 0 {width} {height}" font-family="sans-serif" stroke-width="0.3">
     <title>{job.description()}: {name}</title>
-    <g id="cut" fill="none" stroke="black" stroke-width="0.5" stroke-linejoin="round">
-    <polygon points="{outline}"/>
-    </g>
-    <g id="bend-up" stroke="#1558c0" stroke-dasharray="6 2">
-    {layers.up}</g>
-    <g id="bend-down" stroke="#c02a1a" stroke-dasharray="4 1 1 1">
-    {layers.down}</g>
-    <g id="marks" stroke="#18803a">
-    {layers.marks}</g>
-    <g id="angles" text-anchor="middle" fill="#333">
-    {layers.angles}</g>
-    <g id="letters" text-anchor="middle" font-weight="bold" fill="#18803a">
-    {layers.letters}</g>
-    <g id="names" text-anchor="middle" fill="#555">
-    {layers.names}</g>
+    {layers.draw(cut, id_prefix: "")}
     {footer(job, name, footer_top)}
     <g id="bends">
     {bends.draw(Flat { x: margin, y: table_top })}</g>
     </svg>
 
     """
+}
+
+pub fn piece_name(number: Int, count: Int) -> Text { "piece {number} of {count}" }
+
+pub fn table_entries(job: Job, piece: Piece) -> List<Text> {
+  number_folds(piece.pattern).map(fold => entry_text(piece, fold, job.tolerance))
+}
+
+pub fn outline_on_page(piece: Piece) -> List<Flat> {
+  piece.pattern.outline.map(point => on_page(piece, point))
 }
 
 // The page's y runs down, so it's reversed here. Otherwise the pattern would be a mirror image.
@@ -83,14 +68,61 @@ fn corners_on_page(piece: Piece, face: Face) -> List<Flat> {
   face.points.map(point => on_page(piece, point.flat))
 }
 
-type Layers {
+// The lines and labels within a piece's outline.
+pub type Layers {
   tolerance: F64,
-  up: Html = "",
-  down: Html = "",
-  marks: Html = "",
-  angles: Html = "",
-  letters: Html = "",
-  names: Html = "",
+  up: List<Line> = [],
+  down: List<Line> = [],
+  marks: List<Line> = [],
+  angles: List<Label> = [],
+  letters: List<Label> = [],
+  names: List<Label> = [],
+}
+
+type Line { from: Flat, to: Flat }
+type Label { text: Text, center: Flat, size: F64, along: Flat = Flat { x: 1.0, y: 0.0 } }
+
+pub fn Layers.new(job: Job, piece: Piece, name: Str) -> Layers {
+  var layers = Layers { tolerance: job.tolerance }
+  for fold in number_folds(piece.pattern) {
+    match fold.place {
+      :between(first, second) => layers.add_body_bend(piece, fold, first, second)
+      :flap(flap) => layers.add_collar_label(piece, fold, flap)
+    }
+  }
+
+  for flap in piece.pattern.flaps { layers.add_flap(piece, flap) }
+  for i, face in piece.pattern.body.faces {
+    layers.add_face(piece, face, if i == 0 { [name, "inside"] } else { [] })
+  }
+
+  layers
+}
+
+// Each kind of line is in a group of its own, so that a cutter can be given just the outline.
+fn Layers.draw(self, cut: Html, id_prefix: Str) -> Html {
+  """
+    <g id="{id_prefix}cut" fill="none" stroke="black" stroke-width="0.5" stroke-linejoin="round">
+    {cut}</g>
+    <g id="{id_prefix}bend-up" stroke="#1558c0" stroke-dasharray="6 2">
+    {draw_lines(@up)}</g>
+    <g id="{id_prefix}bend-down" stroke="#c02a1a" stroke-dasharray="4 1 1 1">
+    {draw_lines(@down)}</g>
+    <g id="{id_prefix}marks" stroke="#18803a">
+    {draw_lines(@marks)}</g>
+    <g id="{id_prefix}angles" text-anchor="middle" fill="#333">
+    {draw_labels(@angles)}</g>
+    <g id="{id_prefix}letters" text-anchor="middle" font-weight="bold" fill="#18803a">
+    {draw_labels(@letters)}</g>
+    <g id="{id_prefix}names" text-anchor="middle" fill="#555">
+    {draw_labels(@names)}</g>
+    """
+}
+
+fn draw_lines(lines: [Line]) -> List<Html> { lines.map(line => svg.line(line.from, line.to)) }
+
+fn draw_labels(labels: [Label]) -> List<Html> {
+  labels.map(label => svg.label(label.text, label.center, label.size, label.along))
 }
 
 fn angle_text(degrees: F64) -> Text {
@@ -107,7 +139,7 @@ fn entry_text(piece: Piece, fold: Fold, tolerance: F64) -> Text {
 
 fn Layers.add_line(edit self, degrees: F64, from: Flat, to: Flat) {
   edit layer = if degrees > 0.0 { @up } else if degrees < 0.0 { @down } else { @marks }
-  layer.add(svg.line(from, to))
+  layer.push(Line { from, to })
 }
 
 // How far a triangle reaches out from one of its edges, and how far that is from the edge's end.
@@ -147,7 +179,7 @@ fn Layers.add_body_bend(edit self, piece: Piece, fold: Fold, first: Face, second
   clearance = if has_room { 1.3 } else { 1.6 }
   setback = max(1.0, clearance * room.from_end / room.width)
   center = to - along * size * (svg.width_per_size(text) / 2.0 + setback)
-  @angles.add(svg.label(text, center + along.perpendicular() * size * 0.6, size, along))
+  @angles.push(Label { text, center: center + along.perpendicular() * size * 0.6, size, along })
 }
 
 // A label is also at most a tenth as tall as its bend is long. Otherwise a number alone could be
@@ -170,7 +202,7 @@ fn Layers.add_collar_label(edit self, piece: Piece, fold: Fold, flap: Flap) {
     (fold.name(), spot.number_size(fold))
   }
 
-  @angles.add(svg.label(text, spot.center, size, spot.along))
+  @angles.push(Label { text, center: spot.center, size, along: spot.along })
 }
 
 fn Layers.add_flap(edit self, piece: Piece, flap: Flap) {
@@ -178,7 +210,8 @@ fn Layers.add_flap(edit self, piece: Piece, flap: Flap) {
   @add_line(marked_degrees(flap.bend), from, to)
   if flap.face.kind is :lap {
     spot = Spot.on(piece, flap)
-    @names.add(svg.label("LAP", spot.center, spot.largest_size("LAP"), spot.along))
+    size = spot.largest_size("LAP")
+    @names.push(Label { text: "LAP", center: spot.center, size, along: spot.along })
   }
 }
 
@@ -234,12 +267,18 @@ fn Layers.add_face(edit self, piece: Piece, face: Face, notes: [Text]) {
   below = Flat { x: 0.0, y: size }
 
   if letter is some(seam) {
-    @letters.add(svg.label(seam.capital(), center - below * 0.5, size))
+    @letters.push(Label { text: seam.capital(), center: center - below * 0.5, size })
   }
 
-  @names.add(svg.label(side.name.upper_ascii(), center + below * 0.2, size * 0.3))
+  @names.push(Label {
+    text: side.name.upper_ascii(),
+    center: center + below * 0.2,
+    size: size * 0.3,
+  })
+
   for i, note in notes {
-    @names.add(svg.label(note, center + below * (0.55 + 0.3 * F64(i)), size * 0.24))
+    drop = below * (0.55 + 0.3 * F64(i))
+    @names.push(Label { text: note, center: center + drop, size: size * 0.24 })
   }
 }
 

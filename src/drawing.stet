@@ -7,6 +7,7 @@ import ./geometry { Flat, short }
 import ./job { Job }
 import ./measures { Side }
 import ./pattern { Flap }
+import ./polygon { Bounds }
 import ./seams { Letter }
 import ./piece { Piece }
 import ./svg
@@ -117,6 +118,43 @@ fn Layers.draw(self, cut: Html, id_prefix: Str) -> Html {
     <g id="{id_prefix}names" text-anchor="middle" fill="#555">
     {draw_labels(@names)}</g>
     """
+}
+
+// Draws the outline's edges, the lines and the labels that may show in `window`, for the caller to
+// clip. Each is whole, so that its dashes go on from one tile to the next.
+pub fn Layers.draw_part(self, outline: [Flat], window: Bounds, id_prefix: Str) -> Html {
+  edges = List.filled_by(outline.size, i => {
+    Line { from: outline[i], to: outline[(i + 1) % outline.size] }
+  })
+
+  shown = Layers {
+    tolerance: @tolerance,
+    up: lines_in(window, @up),
+    down: lines_in(window, @down),
+    marks: lines_in(window, @marks),
+    angles: labels_in(window, @angles),
+    letters: labels_in(window, @letters),
+    names: labels_in(window, @names),
+  }
+
+  cut: Html = """
+    <g stroke-linecap="round">
+    {draw_lines(lines_in(window, edges))}</g>
+    """
+  shown.draw(cut, id_prefix)
+}
+
+// A line that's just outside can still show, by its width.
+fn lines_in(window: Bounds, lines: [Line]) -> List<Line> {
+  lines.filter(line => window.grown(0.5).meets_line(line.from, line.to))
+}
+
+// The font is the viewer's own, so this allows for one that's much wider than expected.
+fn labels_in(window: Bounds, labels: [Label]) -> List<Label> {
+  labels.filter(label => {
+    half = label.along.normalize_or_zero() * label.size * svg.width_per_size(label.text) * 0.75
+    window.grown(label.size).meets_line(label.center - half, label.center + half)
+  })
 }
 
 fn draw_lines(lines: [Line]) -> List<Html> { lines.map(line => svg.line(line.from, line.to)) }

@@ -2,24 +2,28 @@
 import cli
 import io
 import system
-import ./drawing { draw_piece }
+import ./drawing { draw_piece, outline_on_page }
 import ./job { Job }
 import ./output
+import ./pages { draw_pages }
+import ./paper { Paper }
 import ./split { split }
 import ./summary { summary }
+import ./tiling { Tiling }
 import ./view { draw_view }
 
 // Develops a square-to-round duct adapter into flat patterns. Lengths are in millimeters.
 data Options {
   folder: cli.File,  // where to write the drawings
   job: Job,
+  paper: Paper?,  // also save tiles to print on A4, A3, letter, or a size such as 610x914
 }
 
-Options is cli.Cli { folder as "FOLDER" }
+Options is cli.Cli { folder as "FOLDER", paper as "--paper SIZE" }
 
 // What's saved is a drawing of each piece that `split` made for the job on the command line, in
 // order, and a view of them all. So a job that's refused saves nothing.
-claim before output.save(folder, drawings, view) {
+claim before output.save(folder, drawings, view, _) {
   any cli.read<Options>(_, _, _, _, _) returned options {
     any split(job) returned pieces {
       identical(job, options.job)
@@ -47,12 +51,18 @@ fn main() -> u8 {
   job = options.job
   if job.obstacle() is some(obstacle) { return report(1, obstacle.message) }
   pieces = split(job) catch misfit { return report(1, misfit.message()) }
+  var tiling: Tiling? = none
+  if options.paper is some(paper) {
+    outlines = pieces.map(piece => outline_on_page(piece))
+    tiling = Tiling.choose(outlines, paper) catch excess { return report(1, excess.message()) }
+  }
 
   drawings = List.filled_by(pieces.size, i => draw_piece(job, pieces[i], i + 1, pieces.size))
-  output.save(options.folder.path(), drawings, draw_view(job, pieces)) catch e {
+  tiles = tiling.map(chosen => draw_pages(job, pieces, chosen))
+  output.save(options.folder.path(), drawings, draw_view(job, pieces), tiles) catch e {
     return report(3, "{e}")
   }
 
-  for line in summary(job, pieces) { Console.print(line) }
+  for line in summary(job, pieces, tiling) { Console.print(line) }
   0
 }

@@ -4,6 +4,7 @@ import server/scenarios {
 }
 import ./inspection { inspect }
 import ./measures { Heading, Offset, Rectangle }
+import ./page_inspection { inspect_pages }
 import ./printout { Printout, between, read_table }
 import ./samples { plain_job, skewed_job }
 
@@ -217,6 +218,22 @@ test "tabs that overlap even in four pieces are refused" with scenarios {
   })
 }
 
+fn saved_tiles() -> Text { read_file("out/tiles.html") else panic("there are no tiles") }
+
+test "paper adds tiles and a line about them, and changes nothing else" with scenarios {
+  with_tool(() => {
+    without = run_command(plain)
+    drawings = saved_files()
+    result = run_command("{plain} --paper 1300x600")
+    expect result.stdout == without.stdout + "  tiles.html   1 tile on 600x1300 paper, landscape\n"
+    expect saved_files() == drawings
+    inspect_pages(saved_tiles(), saved_drawings(), 600.0, 1300.0)
+
+    expect run_command(plain) == without
+    expect all_in_folder() == ["out/piece-1.svg", "out/view.svg"]
+  })
+}
+
 test "a wrong measurement is refused by name" with scenarios {
   (option, value) = each(
     ("--rect", "400"),
@@ -231,6 +248,7 @@ test "a wrong measurement is refused by name" with scenarios {
     ("--round-collar", "1e-9"),
     ("--lap", "0"),
     ("--tolerance", "0"),
+    ("--paper", "A5"),
   )
   with_tool(() => {
     result = run_command("{plain} {option} {value}")

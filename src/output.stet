@@ -5,6 +5,7 @@ import markup
 
 const max_pieces = 4
 pub const view_file = "view.svg"
+pub const tiles_file = "tiles.html"
 
 pub fn piece_file(number: Int) -> Text { "piece-{number}.svg" }
 
@@ -14,7 +15,7 @@ fn lock_path(folder: Path) -> Path { "{folder}/" }
 
 // An earlier job's drawings are all removed before any is written. So a leftover piece can't be
 // taken for part of this job, even if this run is cut short.
-pub fn save(folder: Path, pieces: [Html], view: Html) {
+pub fn save(folder: Path, pieces: [Html], view: Html, tiles: Html?) {
   require pieces.size <= max_pieces
 
   // It first locks the folder and removes every earlier drawing, in a way that outlasts a power
@@ -23,6 +24,9 @@ pub fn save(folder: Path, pieces: [Html], view: Html) {
     any io.lock(path, _, is_shared) returned _ { not is_shared and path == lock_path(folder) }
       and file_changes.remove_temps returned _
       and any io.remove(path, durable) returned _ { durable and path == file_in(folder, view_file) }
+      and any io.remove(path, durable) returned _ {
+        durable and path == file_in(folder, tiles_file)
+      }
       and every number in 1..=4 {
         any io.remove(path, durable) returned _ {
           durable and path == file_in(folder, piece_file(number))
@@ -39,14 +43,20 @@ pub fn save(folder: Path, pieces: [Html], view: Html) {
     }
   }
 
-  // So was the view, and nothing else is written.
+  // So were the view and any tiles, and nothing else is written.
   claim if succeeds {
     any io.save(path, contents, _) returned _ {
       path == file_in(folder, view_file) and contents == view.xml().bytes
     }
   }
 
-  claim io.save.calls.size <= pieces.size + 1
+  claim if succeeds and tiles is some(pages) {
+    any io.save(path, contents, _) returned _ {
+      path == file_in(folder, tiles_file) and contents == pages.text().bytes
+    }
+  }
+
+  claim io.save.calls.size <= pieces.size + if tiles is none { 1 } else { 2 }
 
   claim never uses files except [
     io.make_folders,
@@ -60,7 +70,9 @@ pub fn save(folder: Path, pieces: [Html], view: Html) {
   _lock = io.lock(lock_path(folder))
   _ = file_changes.remove_temps(folder)  // A killed run can leave a drawing under a hidden name.
   io.remove(file_in(folder, view_file))
+  io.remove(file_in(folder, tiles_file))
   for number in 1..=max_pieces { io.remove(file_in(folder, piece_file(number))) }
   for i, piece in pieces { io.save(file_in(folder, piece_file(i + 1)), piece.xml()) }
   io.save(file_in(folder, view_file), view.xml())
+  if tiles is some(pages) { io.save(file_in(folder, tiles_file), pages.text()) }
 }

@@ -18,6 +18,20 @@ pub fn Bounds.of(points: [Flat]) -> Bounds {
 
 pub fn Bounds.size(self) -> Flat { @high - @low }
 
+pub fn Bounds.grown(self, reach: F64) -> Bounds {
+  step = Flat { x: reach, y: reach }
+  Bounds { low: @low - step, high: @high + step }
+}
+
+// A line misses if it's wholly beyond one side, or if all four corners are to one side of it.
+pub fn Bounds.meets_line(self, from: Flat, to: Flat) -> Bool {
+  (low, high) = (from.min(to), from.max(to))
+  if high.x < @low.x or @high.x < low.x or high.y < @low.y or @high.y < low.y { return false }
+  corners = [@low, Flat { x: @low.x, y: @high.y }, @high, Flat { x: @high.x, y: @low.y }]
+  corners.any(corner => leftness(from, to, corner) <= 0.0)
+    and corners.any(corner => leftness(from, to, corner) >= 0.0)
+}
+
 // This is positive if `point` is left of the line, and negative if it's right of it.
 fn leftness(from: Flat, to: Flat, point: Flat) -> F64 { (to - from).cross(point - from) }
 

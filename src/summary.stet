@@ -2,12 +2,13 @@
 import ./faces { FaceKind }
 import ./geometry { short }
 import ./job { Job }
-import ./output { piece_file, view_file }
+import ./output { piece_file, tiles_file, view_file }
 import ./seams { SeamEdge }
 import ./piece { Piece }
 import ./sheet { rounded_up }
+import ./tiling { Tiling }
 
-pub fn summary(job: Job, pieces: [Piece]) -> List<Text> {
+pub fn summary(job: Job, pieces: [Piece], tiling: Tiling? = none) -> List<Text> {
   var lines: List<Text> = [
     job.description(),
     "{pieces.size.with_noun("piece", "pieces")} for a {job.sheet} sheet",
@@ -22,6 +23,11 @@ pub fn summary(job: Job, pieces: [Piece]) -> List<Text> {
   }
 
   lines.push("  {view_file}     the finished adapter")
+  if tiling is some(tiles) {
+    count = tiles.tile_count().with_noun("tile", "tiles")
+    lines.push("  {tiles_file}   {count} on {tiles.paper} paper, {tiles.orientation.name}")
+  }
+
   lines + notes(job, pieces)
 }
 

@@ -1,0 +1,149 @@
+// Checks the pages of tiles.html against the pieces' own drawings. It works from the ticket's
+// figures and the saved text alone, so don't call the program's geometry.
+import ./clipping { cells_with_area }
+import ./geometry { Flat, direction }
+import ./polygon { Bounds }
+import ./printout { Label, between, group, number_between, read_outline }
+
+const drawing_error = 0.002
+
+pub fn read_pages(html: Str) -> List<Text> {
+  html.split_text("<section>\n").list()[1..].map(page => between(page, "", "</section>"))
+}
+
+pub fn is_tile(page: Str) -> Bool { page.contains("<svg x=") }
+
+fn point_in(element: Str, x: Str, y: Str) -> Flat {
+  Flat { x: number_between(element, " {x}=\"", `"`), y: number_between(element, " {y}=\"", `"`) }
+}
+
+fn numbers_in(text: Str) -> List<F64> {
+  text.replace(",", " ").words().map(word => word.to_float() else panic("{word} isn't a number"))
+}
+
+fn is_at(point: Flat, wanted: Flat) -> Bool { (point - wanted).length() < drawing_error }
+
+// Here y runs down, as it does on a page.
+fn outline_of(drawing: Str) -> List<Flat> {
+  read_outline(drawing).map(point => Flat { x: point.x, y: -point.y })
+}
+
+fn cell_size(page_size: Flat) -> Flat { page_size.map(length => length - 40.0) }
+
+// Returns the size of the pages, and how many tiles that takes.
+pub fn best_turn(drawings: [Text], short: F64, long: F64) -> (Flat, Int) {
+  [portrait, landscape] = [Flat { x: short, y: long }, Flat { x: long, y: short }].map(size => {
+    (size, drawings.sum(drawing => cells_with_area(outline_of(drawing), cell_size(size)).size))
+  }) else panic("there are two ways")
+
+  if portrait.1 <= landscape.1 { portrait } else { landscape }
+}
+
+pub fn inspect_pages(html: Str, drawings: [Text], short: F64, long: F64) {
+  (size, _) = best_turn(drawings, short, long)
+  expect html.contains("@page \{ size: {size.x}mm {size.y}mm; margin: 0 }")
+  expect not ["href", "src=", "url(", "<script", "scale(", "matrix("].any(
+    word => html.contains(word)
+  )
+
+  pages = read_pages(html)
+  for page in pages {
+    tag = between(page, "<svg ", ">")
+    expect tag.contains(
+      "width=\"{size.x}mm\" height=\"{size.y}mm\" viewBox=\"0 0 {size.x} {size.y}\""
+    )
+    expect between(tag, " font-family", ">") == between(drawings[0], " font-family", ">")
+  }
+
+  var next = 0
+  for drawing in drawings {
+    outline = outline_of(drawing)
+    origin = Bounds.of(outline).low
+    for (row, column) in cells_with_area(outline, cell_size(size)) {
+      low = origin + cell_size(size).times(Flat { x: F64(column - 1), y: F64(row - 1) })
+      window = check_window(pages[next], Bounds { low, high: low + cell_size(size) })
+      check_pattern(pages[next], drawing, window)
+      next += 1
+    }
+  }
+
+  expect next == pages.size
+}
+
+// The cell is centered and full size, with 5 mm more all round. This returns all that's shown.
+fn check_window(page: Str, cell: Bounds) -> Bounds {
+  tag = " x=" + between(page, "<svg x=", ">")
+  [x, y, width, height] = numbers_in(between(tag, `viewBox="`, `"`)) else panic("a bad viewBox")
+  (low, size) = (Flat { x, y }, Flat { x: width, y: height })
+  beyond = Flat { x: 5.0, y: 5.0 }
+  expect is_at(low, cell.low - beyond) and is_at(low + size, cell.high + beyond)
+  expect point_in(tag, "x", "y") == Flat { x: 15.0, y: 15.0 }
+  expect point_in(tag, "width", "height") == size and tag.contains(`overflow="hidden"`)
+  Bounds { low, high: low + size }
+}
+
+// Returns the attributes and the elements of one of the pattern's groups on a tile.
+pub fn tile_group(page: Str, id: Str) -> (Text, List<Text>) {
+  lines = between(page, "-{id}\"", "</g>").lines()
+  (copy lines[0], lines[1..].filter(line => not line.starts_with("<g ")).map(line => copy line))
+}
+
+// Whatever of the drawing is in the window is on the tile, in the same place and the same style,
+// and nothing else is.
+fn check_pattern(page: Str, drawing: Str, window: Bounds) {
+  for id in ["cut", "bend-up", "bend-down", "marks", "angles", "letters", "names"] {
+    (style, shown) = tile_group(page, id)
+    expect style == between(drawing, "<g id=\"{id}\"", "\n")
+
+    whole = if id == "cut" { edges_as_lines(outline_of(drawing)) } else { group(drawing, id) }
+    on_tile = Set.of(shown)
+    expect whole.filter(element => on_tile.has(element)) == shown
+    for element in whole.filter(element => not on_tile.has(element)) {
+      corners = corners_of(element)
+      for i, from in corners {
+        expect not enters(window, from, corners[(i + 1) % corners.size])
+      }
+    }
+  }
+}
+
+fn edges_as_lines(outline: [Flat]) -> List<Text> {
+  List.filled_by(outline.size, i => {
+    (from, to) = (outline[i], outline[(i + 1) % outline.size])
+    "<line x1=\"{from.x}\" y1=\"{from.y}\" x2=\"{to.x}\" y2=\"{to.y}\"/>"
+  })
+}
+
+// Returns a line's ends, or the corners of a label in a font that's a quarter larger than
+// Helvetica.
+fn corners_of(element: Str) -> List<Flat> {
+  if element.starts_with("<line ") {
+    return [point_in(element, "x1", "y1"), point_in(element, "x2", "y2")]
+  }
+
+  [x, y] = numbers_in(between(element, "translate(", ")")) else panic("a label has a place")
+  Label {
+    text: between(element, ">", "<"),
+    center: Flat { x, y },
+    along: direction(number_between(element, "rotate(", ")").to_radians()),
+    size: 1.25 * number_between(element, `font-size="`, `"`),
+    layer: "",
+  }.corners()
+}
+
+// This narrows the line down to the share of it that's in the window.
+fn enters(window: Bounds, from: Flat, to: Flat) -> Bool {
+  var first = 0.0, last = 1.0
+  for axis in 0..2 {
+    (start, run) = (from.component(axis), (to - from).component(axis))
+    (low, high) = (window.low.component(axis), window.high.component(axis))
+    if run == 0.0 {
+      if start < low or high < start { return false }
+    } else {
+      first = max(first, min((low - start) / run, (high - start) / run))
+      last = min(last, max((low - start) / run, (high - start) / run))
+    }
+  }
+
+  first <= last
+}

@@ -1,0 +1,61 @@
+// Puts the pages for office paper into one file, for a browser to print.
+import markup
+import ./drawing { Layers, outline_on_page, piece_name }
+import ./geometry { Flat }
+import ./job { Job }
+import ./piece { Piece }
+import ./svg
+import ./tile { TiledPiece, draw_tile }
+import ./tiling { Tiling }
+
+pub fn draw_pages(job: Job, pieces: [Piece], tiling: Tiling) -> Html {
+  size = tiling.page_size()
+  var pages: Html = ""
+  for i, piece in pieces {
+    tiled = TiledPiece {
+      number: i + 1,
+      outline: outline_on_page(piece),
+      layers: Layers(job, piece, piece_name(i + 1, pieces.size)),
+      grid: tiling.grids[i],
+    }
+
+    for cell in tiled.grid.cells { pages.add(page(size, draw_tile(tiled, cell))) }
+  }
+
+  """
+    <!doctype html>
+    <html lang="en">
+    <meta charset="utf-8">
+    <title>{job.description()}: tiles</title>
+    {print_style(size)}
+    {pages}</html>
+
+    """
+}
+
+// A browser rounds the paper's size, and a page that's a hair too large would be shrunk, or spill
+// onto a blank one. So each is in a box that trims 1 mm of its empty margin.
+//
+// A template can't put a value in a style, so this opts out of escaping. Only numbers go in.
+fn print_style(size: Flat) -> Html {
+  markup.any_html("""
+    <style>
+    @page \{ size: {svg.number(size.x)}mm {svg.number(size.y)}mm; margin: 0 }
+    body \{ margin: 0 }
+    section \{ width: {svg.number(size.x - 1.0)}mm; height: {svg.number(size.y - 1.0)}mm; overflow: hidden }
+    section + section \{ break-before: page }
+    section > svg \{ display: block }
+    </style>
+    """)
+}
+
+fn page(size: Flat, content: Html) -> Html {
+  (width, height) = (svg.number(size.x), svg.number(size.y))
+  """
+    <section>
+    <svg xmlns="http://www.w3.org/2000/svg" width="{width}mm" height="{height}mm" viewBox="0 0 {width} {height}" font-family="sans-serif" stroke-width="0.3">
+    {content}</svg>
+    </section>
+
+    """
+}

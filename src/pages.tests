@@ -1,0 +1,26 @@
+import ./drawing { draw_piece }
+import ./page_inspection { best_turn, inspect_pages }
+import ./paper { Paper }
+import ./samples { Dials, skewed_job }
+import ./split { split }
+
+fn inspect_on(job: Job, paper: Paper) {
+  pieces = split(job) catch _ { return }
+  drawings = List.filled_by(pieces.size, i => draw_piece(job, pieces[i], i + 1, pieces.size).xml())
+  tiling = Tiling.choose(pieces.map(piece => outline_on_page(piece)), paper) catch excess {
+    expect excess.count == best_turn(drawings, paper.short, paper.long).1 and excess.count > 300
+    return
+  }
+
+  inspect_pages(draw_pages(job, pieces, tiling).text(), drawings, paper.short, paper.long)
+}
+
+fn paper(text: Str) -> Paper { Paper.read(text) else panic("{text} isn't a paper") }
+
+test "the pages make the pattern, on the smallest, the largest and the usual paper" {
+  inspect_on(skewed_job(), paper(each("A4", "A3", "letter", "200x200", "200x2000", "2000x2000")))
+}
+
+test "the pages make any job's patterns, on any paper" (dials: Dials, width: u8, depth: u8) {
+  inspect_on(dials.job() else return, paper("{200 + Int(width)}x{200.0 + 2.5 * F64(depth)}"))
+}

@@ -295,16 +295,21 @@ test "a job that's refused leaves the folder alone" with scenarios {
 }
 
 test "a failing disk never leaves pieces of two jobs" with scenarios {
-  operations = each(0..30)
+  operations = each(0..45)
+  paper = each("", "--paper A3")
   with_tool(() => {
-    expect run_command("{plain} --sheet 500x450").exit_code == 0
+    expect run_command("{plain} --sheet 500x450 --paper A3").exit_code == 0
     set_disk_fault(:error_after(operations), optional: true)
-    result = run_command("{plain} --round 200 --sheet 1000x500")
+    result = run_command("{plain} --round 200 --sheet 1000x500 {paper}")
     set_disk_fault(:ok)
     new_pieces = piece_titles().count(title => title.contains("Ø200"))
     expect new_pieces == 0 or new_pieces == piece_titles().size
-    if read_file("out/view.svg") is some(view) { expect view.contains("Ø200") == (new_pieces > 0) }
+    others = ["out/view.svg", "out/tiles.html"].filter_map(path => read_file(path))
+    for other in others { expect other.contains("Ø200") == (new_pieces > 0) }
     expect result.exit_code == 3 or result.exit_code == 0 and new_pieces == 2
+    if result.exit_code == 0 {
+      expect others.size == if paper == "" { 1 } else { 2 }
+    }
   })
 }
 
@@ -312,24 +317,26 @@ fn saved_files() -> List<Text?> {
   ["piece-1", "piece-2", "piece-3", "piece-4", "view"].map(name => read_file("out/{name}.svg"))
 }
 
+fn saved_files_and_tiles() -> List<Text?> { saved_files() + [read_file("out/tiles.html")] }
+
 test "a kill or a power cut leaves whole drawings of just one job" with scenarios {
-  small = "{plain} --round 200 --sheet 1000x500 --tolerance 9"
+  small = "{plain} --round 200 --sheet 1000x500 --tolerance 9 {each("", "--paper A3")}"
   with_tool(() => {
     expect run_command(small).exit_code == 0
-    wanted = saved_files()
-    expect run_command("{plain} --sheet 500x450 --tolerance 9").exit_code == 0
-    earlier = saved_files()
+    wanted = saved_files_and_tiles()
+    expect run_command("{plain} --sheet 500x450 --tolerance 9 --paper A3").exit_code == 0
+    earlier = saved_files_and_tiles()
 
     exit_code = simulate(() => run_command(small).exit_code)
     power_loss()
-    left = saved_files()
+    left = saved_files_and_tiles()
     expect [earlier, wanted].any(
-      files => [0, 1, 2, 3, 4].all(i => left[i] is none or left[i] == files[i])
+      files => [0, 1, 2, 3, 4, 5].all(i => left[i] is none or left[i] == files[i])
     )
     if exit_code == 0 { expect left == wanted }
 
     expect run_command(small).exit_code == 0
-    expect saved_files() == wanted
+    expect saved_files_and_tiles() == wanted
   })
 }
 
@@ -350,7 +357,7 @@ fn all_in_folder() -> List<Text> {
 
 test "however a run ends, the next leaves only its own files" with scenarios {
   with_tool(() => {
-    _ = simulate(() => run_command("{plain} --sheet 500x450 --tolerance 9").exit_code)
+    _ = simulate(() => run_command("{plain} --sheet 500x450 --tolerance 9 --paper A3").exit_code)
     expect run_command("{plain} --round 200 --tolerance 9").exit_code == 0
     power_loss()
     expect all_in_folder() == ["out/piece-1.svg", "out/view.svg"]
@@ -358,5 +365,6 @@ test "however a run ends, the next leaves only its own files" with scenarios {
 }
 
 test "two jobs at once in one folder act as if one ran after the other" with scenarios {
-  with_tool(() => check_concurrent("{plain} --sheet 1000x500", "{plain} --round 200"))
+  paper = each("", "--paper A3")
+  with_tool(() => check_concurrent("{plain} --sheet 1000x500 {paper}", "{plain} --round 200"))
 }

@@ -29,14 +29,10 @@ pub fn draw_piece(job: Job, piece: Piece, number: Int, count: Int) -> Html {
   table_top = footer_top + footer_height
   width = svg.number(inner_width + 2.0 * margin)
   height = svg.number(table_top + bends.height() + margin)
-  cut: Html = """
-    <polygon points="{svg.points(outline_on_page(piece))}"/>
-
-    """
   """
     <svg xmlns="http://www.w3.org/2000/svg" width="{width}mm" height="{height}mm" viewBox="0 0 {width} {height}" font-family="sans-serif" stroke-width="0.3">
     <title>{job.description()}: {name}</title>
-    {layers.draw(cut, id_prefix: "")}
+    {layers.draw(svg.polygon(outline_on_page(piece)), id_prefix: "")}
     {footer(job, name, footer_top)}
     <g id="bends">
     {bends.draw(Flat { x: margin, y: table_top })}</g>

@@ -96,3 +96,27 @@ pub fn Grid.bounds(self, cell: Cell) -> Bounds {
 fn Grid.corner(self, rows_above: Int, columns_left: Int) -> Flat {
   @origin + @cell_size.times(Flat { x: F64(columns_left), y: F64(rows_above) })
 }
+
+pub table Edge | rows_down: Int | columns_right: Int {
+  top          | -1             | 0
+  right        | 0              | 1
+  bottom       | 1              | 0
+  left         | 0              | -1
+}
+
+// Returns the cell beyond an edge, if it has metal too.
+pub fn Grid.neighbor(self, cell: Cell, edge: Edge) -> Cell? {
+  beyond = Cell { row: cell.row + edge.rows_down, column: cell.column + edge.columns_right }
+  if @cells.has(beyond) { beyond } else { none }
+}
+
+// Returns the ends of a cell's edge, from left to right or from top to bottom.
+pub fn Grid.border(self, cell: Cell, edge: Edge) -> (Flat, Flat) {
+  Cell { row, column } = cell
+  match edge {
+    :top => (@corner(row - 1, column - 1), @corner(row - 1, column))
+    :right => (@corner(row - 1, column), @corner(row, column))
+    :bottom => (@corner(row, column - 1), @corner(row, column))
+    :left => (@corner(row - 1, column - 1), @corner(row, column - 1))
+  }
+}

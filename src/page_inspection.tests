@@ -59,15 +59,53 @@ pub fn inspect_pages(html: Str, drawings: [Text], short: F64, long: F64) {
   for drawing in drawings {
     outline = outline_of(drawing)
     origin = Bounds.of(outline).low
+    var tiles = Map<(Int, Int), Tile>()
     for (row, column) in cells_with_area(outline, cell_size(size)) {
       low = origin + cell_size(size).times(Flat { x: F64(column - 1), y: F64(row - 1) })
-      window = check_window(pages[next], Bounds { low, high: low + cell_size(size) })
-      check_pattern(pages[next], drawing, window)
+      tile = Tile { page: pages[next], cell: Bounds { low, high: low + cell_size(size) } }
+      check_pattern(tile.page, drawing, check_window(tile.page, tile.cell))
+      tiles[(row, column)] = tile
       next += 1
     }
+
+    for (row, column), _ in tiles { check_joints(tiles, row, column) }
   }
 
   expect next == pages.size
+}
+
+// `cell` is in the coordinates of the piece's own drawing.
+data Tile { page: Text, cell: Bounds }
+
+// Returns the elements in a page's group of this class.
+pub fn elements(page: Str, class: Str) -> List<Text> {
+  between(page, "<g class=\"{class}\"", "</g>").lines()[1..].map(line => copy line)
+}
+
+// A cross's corners are evenly placed around its center.
+fn Tile.crosses(self) -> List<Flat> {
+  elements(@page, "crosses").map(shape => Bounds.of(corners_of(shape)).center())
+}
+
+fn Bounds.center(self) -> Flat { (@low + @high) / 2.0 }
+
+// A tile has a trim line on each border that it shares, with two crosses that its neighbor has too,
+// and it has no others.
+fn check_joints(tiles: Map<(Int, Int), Tile>, row: Int, column: Int) {
+  tile = tiles.get((row, column)) else panic("there's no such tile")
+  trims = elements(tile.page, "trim").map(line => Bounds.of(corners_of(line)))
+  beside = [(row - 1, column), (row, column + 1), (row + 1, column), (row, column - 1)]
+  neighbors = beside.filter_map(place => tiles.get(place))
+  expect trims.size == neighbors.size and tile.crosses().size == 2 * neighbors.size
+  for other in neighbors {
+    (from, to) = (tile.cell.low.max(other.cell.low), tile.cell.high.min(other.cell.high))
+    expect trims.any(trim => is_at(trim.low, from) and is_at(trim.high, to))
+
+    matching = tile.crosses().filter(cross => other.crosses().any(twin => is_at(cross, twin)))
+    [first, second] = matching else panic("{matching.size} crosses match")
+    expect (first - second).length() >= 100.0
+    expect matching.all(cross => is_at(cross, cross.max(from).min(to)))
+  }
 }
 
 // The cell is centered and full size, with 5 mm more all round. This returns all that's shown.
@@ -114,11 +152,16 @@ fn edges_as_lines(outline: [Flat]) -> List<Text> {
   })
 }
 
-// Returns a line's ends, or the corners of a label in a font that's a quarter larger than
+// Returns a shape's corners, or those of a label in a font that's a quarter larger than
 // Helvetica.
 fn corners_of(element: Str) -> List<Flat> {
   if element.starts_with("<line ") {
     return [point_in(element, "x1", "y1"), point_in(element, "x2", "y2")]
+  }
+
+  if element.starts_with("<polygon ") {
+    numbers = numbers_in(between(element, `points="`, `"`))
+    return numbers.chunks(2).map(pair => Flat { x: pair[0], y: pair[1] })
   }
 
   [x, y] = numbers_in(between(element, "translate(", ")")) else panic("a label has a place")

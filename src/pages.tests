@@ -1,6 +1,7 @@
 import ./drawing { draw_piece }
 import ./page_inspection { best_turn, inspect_pages }
 import ./paper { Paper }
+import ./printout { between }
 import ./samples { Dials, skewed_job }
 import ./split { split }
 
@@ -15,6 +16,11 @@ fn inspect_on(job: Job, paper: Paper) {
   inspect_pages(draw_pages(job, pieces, tiling).text(), drawings, paper.short, paper.long)
 }
 
+fn pages_on(job: Job, paper: Paper) -> Text {
+  pieces = split(job)
+  draw_pages(job, pieces, Tiling.choose(pieces.map(piece => outline_on_page(piece)), paper)).text()
+}
+
 fn paper(text: Str) -> Paper { Paper.read(text) else panic("{text} isn't a paper") }
 
 test "the pages make the pattern, on the smallest, the largest and the usual paper" {
@@ -23,4 +29,11 @@ test "the pages make the pattern, on the smallest, the largest and the usual pap
 
 test "the pages make any job's patterns, on any paper" (dials: Dials, width: u8, depth: u8) {
   inspect_on(dials.job() else return, paper("{200 + Int(width)}x{200.0 + 2.5 * F64(depth)}"))
+}
+
+// The pattern's lines are solid, or have dashes of at least 1 mm, and none of its shapes is filled.
+test "trim lines are dotted and crosses are filled, so they don't rely on color" {
+  html = pages_on(skewed_job(), paper("A4"))
+  expect between(html, `<g class="trim"`, ">").contains(`"round" stroke-dasharray="0.01 1.5"`)
+  expect between(html, `<g class="crosses"`, ">") == ` fill="#9a4fb0"`
 }

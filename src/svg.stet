@@ -16,6 +16,13 @@ pub fn line(from: Flat, to: Flat) -> Html {
     """
 }
 
+pub fn polygon(corners: [Flat]) -> Html {
+  """
+    <polygon points="{points(corners)}"/>
+
+    """
+}
+
 // Writes level text whose baseline begins at `start`.
 pub fn text(words: Str, start: Flat, size: F64) -> Html {
   """

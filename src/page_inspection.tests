@@ -53,10 +53,12 @@ pub fn inspect_pages(html: Str, drawings: [Text], short: F64, long: F64) {
       "width=\"{size.x}mm\" height=\"{size.y}mm\" viewBox=\"0 0 {size.x} {size.y}\""
     )
     expect between(tag, " font-family", ">") == between(drawings[0], " font-family", ">")
+    check_ink(page, size)
   }
 
   var next = 0
-  for drawing in drawings {
+  description = between(drawings[0], "<title>", ":")
+  for i, drawing in drawings {
     outline = outline_of(drawing)
     origin = Bounds.of(outline).low
     var tiles = Map<(Int, Int), Tile>()
@@ -68,7 +70,11 @@ pub fn inspect_pages(html: Str, drawings: [Text], short: F64, long: F64) {
       next += 1
     }
 
-    for (row, column), _ in tiles { check_joints(tiles, row, column) }
+    for (row, column), tile in tiles {
+      check_joints(tiles, row, column)
+      check_neighbors(tiles, row, column, size)
+      check_margin(tile.page, "piece {i + 1}, row {row}, column {column}", description)
+    }
   }
 
   expect next == pages.size
@@ -106,6 +112,95 @@ fn check_joints(tiles: Map<(Int, Int), Tile>, row: Int, column: Int) {
     expect (first - second).length() >= 100.0
     expect matching.all(cross => is_at(cross, cross.max(from).min(to)))
   }
+}
+
+// Some text or a shape that isn't in a tile's window. A shape has no text and no size.
+pub data Ink { text: Text = "", size: F64 = 0.0, bounds: Bounds }
+
+// Text takes a whole line of type, at the width of a digit in DejaVu Sans, a wide font. A label is
+// centered, and any other text starts at its point.
+fn Ink.read(element: Str) -> Ink {
+  if not element.starts_with("<text ") { return Ink { bounds: Bounds.of(corners_of(element)) } }
+  text = between(element, ">", "<")
+  size = number_between(element, `font-size="`, `"`)
+  width = 0.636 * size * F64(text.char_count())
+  corners = [Flat { x: 0.0, y: -0.93 * size }, Flat { x: width, y: 0.24 * size }]
+  if not element.contains("transform") {
+    return Ink {
+      text,
+      size,
+      bounds: Bounds.of(corners.map(corner => corner + point_in(element, "x", "y"))),
+    }
+  }
+
+  (center, along) = label_place(element)
+  start = Flat { x: -width / 2.0, y: number_between(element, ` y="`, `"`) }
+  Ink {
+    text,
+    size,
+    bounds: Bounds.of(corners.map(corner => center + (start + corner).rotate(along))),
+  }
+}
+
+pub fn ink_in(page: Str, class: Str) -> List<Ink> {
+  elements(page, class).map(element => Ink.read(element))
+}
+
+fn Bounds.is_clear_of(self, other: Bounds) -> Bool {
+  @high.x < other.low.x or other.high.x < @low.x or @high.y < other.low.y or other.high.y < @low.y
+}
+
+// The page isn't blank, no ink is within 7 mm of its edge, and its text is clear of all else.
+fn check_ink(page: Str, size: Flat) {
+  body = if is_tile(page) {
+    between(page, "</svg>\n", "</svg>")
+  } else {
+    between(page, ">\n", "</svg>")
+  }
+
+  var inks = body.lines()
+    .filter(line => not line.starts_with("<g ") and line != "</g>")
+    .map(line => Ink.read(line))
+  expect inks.size > 0
+  if is_tile(page) {
+    inset = Flat { x: 15.0, y: 15.0 }
+    inks.push(Ink { bounds: Bounds { low: inset, high: size - inset } })
+  }
+
+  for i, ink in inks {
+    Bounds { low, high } = ink.bounds
+    clear = if ink.text == "" { 7.5 } else { 7.0 }  // A line has a width.
+    expect clear < low.x and clear < low.y and high.x < size.x - clear and high.y < size.y - clear
+    for other in inks[..i] {
+      expect ink.text == "" and other.text == "" or ink.bounds.is_clear_of(other.bounds)
+    }
+  }
+}
+
+fn check_margin(page: Str, name: Str, description: Str) {
+  [shown] = ink_in(page, "name") else panic("a tile has one name")
+  expect shown.text == name and shown.size >= 3.0
+  expect ink_in(page, "description").map(ink => ink.text) == [description]
+
+  lines = ink_in(page, "bars").map(ink => ink.bounds.size())
+  expect lines.any(line => is_at(line, Flat { x: 100.0, y: 0.0 }))
+  expect lines.any(line => is_at(line, Flat { x: 0.0, y: 100.0 }))
+  expect ink_in(page, "bar-lengths").map(ink => ink.text) == ["100 mm", "100 mm"]
+}
+
+// Each neighbor is named in the margin on its own side, and nothing else is.
+fn check_neighbors(tiles: Map<(Int, Int), Tile>, row: Int, column: Int, size: Flat) {
+  tile = tiles.get((row, column)) else panic("there's no such tile")
+  named = ink_in(tile.page, "neighbors").map(ink => {
+    Bounds { low, high } = ink.bounds
+    down = if high.y < 15.0 { -1 } else if low.y > size.y - 15.0 { 1 } else { 0 }
+    right = if high.x < 15.0 { -1 } else if low.x > size.x - 15.0 { 1 } else { 0 }
+    expect ink.text == "joins row {row + down}, column {column + right}" and ink.size >= 3.0
+    (row + down, column + right)
+  })
+
+  expect named.sorted()
+    == tiles.keys().filter(((r, c)) => (r - row).abs() + (c - column).abs() == 1)
 }
 
 // The cell is centered and full size, with 5 mm more all round. This returns all that's shown.
@@ -164,14 +259,19 @@ fn corners_of(element: Str) -> List<Flat> {
     return numbers.chunks(2).map(pair => Flat { x: pair[0], y: pair[1] })
   }
 
-  [x, y] = numbers_in(between(element, "translate(", ")")) else panic("a label has a place")
+  (center, along) = label_place(element)
   Label {
     text: between(element, ">", "<"),
-    center: Flat { x, y },
-    along: direction(number_between(element, "rotate(", ")").to_radians()),
+    center,
+    along,
     size: 1.25 * number_between(element, `font-size="`, `"`),
     layer: "",
   }.corners()
+}
+
+fn label_place(element: Str) -> (Flat, Flat) {
+  [x, y] = numbers_in(between(element, "translate(", ")")) else panic("a label has a place")
+  (Flat { x, y }, direction(number_between(element, "rotate(", ")").to_radians()))
 }
 
 // This narrows the line down to the share of it that's in the window.

@@ -13,13 +13,14 @@ pub fn draw_pages(job: Job, pieces: [Piece], tiling: Tiling) -> Html {
   var pages: Html = ""
   for i, piece in pieces {
     tiled = TiledPiece {
+      description: job.description(),
       number: i + 1,
       outline: outline_on_page(piece),
       layers: Layers(job, piece, piece_name(i + 1, pieces.size)),
       grid: tiling.grids[i],
     }
 
-    for cell in tiled.grid.cells { pages.add(page(size, draw_tile(tiled, cell))) }
+    for cell in tiled.grid.cells { pages.add(page(size, draw_tile(tiled, cell, size))) }
   }
 
   """

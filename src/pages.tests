@@ -1,4 +1,5 @@
 import ./drawing { draw_piece }
+import ./measures { Heading, Offset, Rectangle }
 import ./page_inspection { best_turn, inspect_pages }
 import ./paper { Paper }
 import ./printout { between }
@@ -29,6 +30,22 @@ test "the pages make the pattern, on the smallest, the largest and the usual pap
 
 test "the pages make any job's patterns, on any paper" (dials: Dials, width: u8, depth: u8) {
   inspect_on(dials.job() else return, paper("{200 + Int(width)}x{200.0 + 2.5 * F64(depth)}"))
+}
+
+test "the longest description stays on the smallest page" {
+  third = 1.0 / 3.0
+  job = Job {
+    rect: Rectangle { width: 400.0 + third, depth: 300.0 + third },
+    round: 250.0 + third,
+    height: 300.0 + third,
+    offset: Offset { right: -third / 1e5, back: -third / 1e5 },
+    tilt: -third / 1e5,
+    toward: Heading { degrees: -third / 1e5 },
+    thickness: third / 10.0,
+    sheet: Rectangle { width: 2000.0, depth: 1000.0 },
+  }
+
+  inspect_on(job, paper("200x200"))
 }
 
 // The pattern's lines are solid, or have dashes of at least 1 mm, and none of its shapes is filled.

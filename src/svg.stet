@@ -44,6 +44,11 @@ pub fn label(text: Str, center: Flat, size: F64, along: Flat = Flat { x: 1.0, y:
 // Returns about how wide a label is for each unit of its size.
 pub fn width_per_size(text: Str) -> F64 { 0.62 * F64(text.char_count()) }
 
+// Returns `size`, or less if the text needs that to fit in `width` with a little to spare.
+pub fn size_to_fit(text: Str, size: F64, width: F64) -> F64 {
+  min(size, 0.95 * width / width_per_size(text))
+}
+
 test "a label that points left is turned to be read" {
   expect label("A<", Flat { x: 1.0, y: 2.0 }, 10.0, Flat { x: -1.0, y: -1.0 }).text()
     == `<text transform="translate(1 2) rotate(45)" y="3.6" font-size="10">A&lt;</text>` + "\n"

@@ -12,12 +12,28 @@ const overlap = 5.0
 // The shortest border is 160 mm, so its crosses are 120 mm apart.
 const cross_inset = 20.0
 
+// The margin is from 7 to 15 mm from the paper's edge, which leaves room for two lines of text.
+// These are how far their middles are from the edge.
+const outer_line = 9.0
+const inner_line = 12.9
+const text_size = 3.0
+const name_size = 3.3
+
+const across = Flat { x: 1.0, y: 0.0 }
+const down = Flat { x: 0.0, y: 1.0 }
+
 // What a piece's pages are drawn from. Its points are as they are in the piece's own SVG.
-pub data TiledPiece { number: Int, outline: List<Flat>, layers: Layers, grid: Grid }
+pub data TiledPiece {
+  description: Text,
+  number: Int,
+  outline: List<Flat>,
+  layers: Layers,
+  grid: Grid,
+}
 
 // The inner SVG keeps the piece's own coordinates, and clips what's beyond its edges. The pattern
 // comes after the joints, so that they can't hide any of it.
-pub fn draw_tile(piece: TiledPiece, cell: Cell) -> Html {
+pub fn draw_tile(piece: TiledPiece, cell: Cell, page_size: Flat) -> Html {
   window = piece.grid.bounds(cell).grown(overlap)
   inset = svg.number(cell_margin - overlap)
   (left, top) = (svg.number(window.low.x), svg.number(window.low.y))
@@ -28,8 +44,52 @@ pub fn draw_tile(piece: TiledPiece, cell: Cell) -> Html {
     {joints(piece.grid, cell)}
     {piece.layers.draw_part(piece.outline, window, id_prefix)}
     </svg>
+    {margin(piece, cell, page_size)}
 
     """
+}
+
+fn place_name(cell: Cell) -> Text { "row {cell.row}, column {cell.column}" }
+
+fn margin(piece: TiledPiece, cell: Cell, page_size: Flat) -> Html {
+  middle = page_size / 2.0
+  var neighbors: Html = ""
+  for edge in Edge.all {
+    neighbor = piece.grid.neighbor(cell, edge) else continue
+    (center, along) = match edge {
+      :top => (Flat { x: middle.x, y: inner_line }, across)
+      :right => (Flat { x: page_size.x - inner_line, y: middle.y }, down)
+      :bottom => (Flat { x: middle.x, y: page_size.y - inner_line }, across)
+      :left => (Flat { x: inner_line, y: middle.y }, down)
+    }
+
+    neighbors.add(svg.label("joins {place_name(neighbor)}", center, text_size, along))
+  }
+
+  inset = cell_margin - overlap
+  name_start = Flat { x: inset, y: inner_line + 0.36 * name_size }
+  description_size = svg.size_to_fit(piece.description, text_size, page_size.x - 2.0 * inset)
+  bars = [
+    (Flat { x: cell_margin, y: page_size.y - outer_line }, across),
+    (Flat { x: outer_line, y: cell_margin }, down),
+  ]
+  """
+    <g class="name" font-weight="bold">
+    {svg.text("piece {piece.number}, {place_name(cell)}", name_start, name_size)}</g>
+    <g class="description" text-anchor="middle">
+    {svg.label(piece.description, Flat { x: middle.x, y: outer_line }, description_size)}</g>
+    <g class="neighbors" text-anchor="middle">
+    {neighbors}</g>
+    <g class="bars" stroke="black">
+    {bars.map(((start, along)) => bar(start, along))}</g>
+    <g class="bar-lengths" text-anchor="middle">
+    {bars.map(((start, along)) => svg.label("100 mm", start + along * 108.0, text_size, along))}</g>
+    """
+}
+
+fn bar(start: Flat, along: Flat) -> Html {
+  (end, tick) = (start + along * 100.0, along.perpendicular() * 1.3)
+  "{svg.line(start, end)}{svg.line(start - tick, start + tick)}{svg.line(end - tick, end + tick)}"
 }
 
 fn joints(grid: Grid, cell: Cell) -> Html {

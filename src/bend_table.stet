@@ -14,10 +14,38 @@ pub fn BendTable.new(entries: [Text], width: F64) -> BendTable {
   // Reading down each column gives every entry once, in order.
   claim result.columns.flat_map(column => column) == entries
 
+  (count, column_step) = fit_columns(entries, width)
+  BendTable { columns: into_columns(entries, count), column_step }
+}
+
+// Divides the table among pages. The first has room for `first_height`, and the rest for `height`.
+pub fn BendTable.paged(
+  entries: [Text],
+  width: F64,
+  first_height: F64,
+  height: F64,
+) -> List<BendTable> {
+  (count, column_step) = fit_columns(entries, width)
+  var pages = List<BendTable>(), start = 0
+  while start < entries.size {
+    rows = whole_times(row_height, if start == 0 { first_height } else { height })
+    end = min(start + rows * count, entries.size)
+    pages.push(BendTable { columns: into_columns(entries[start..end], count), column_step })
+    start = end
+  }
+
+  pages
+}
+
+// Returns how many columns fit in `width`, and how far it is from one to the next.
+fn fit_columns(entries: [Text], width: F64) -> (Int, F64) {
   longest = entries.max_by(entry => svg.width_per_size(entry)) else panic("a piece has bends")
   column_step = entry_size * svg.width_per_size(longest) + column_gap
-  count = ((width + column_gap) / column_step).floor().to_int() else panic("the width is finite")
-  BendTable { columns: into_columns(entries, count), column_step }
+  (whole_times(column_step, width + column_gap), column_step)
+}
+
+fn whole_times(step: F64, room: F64) -> Int {
+  (room / step).floor().to_int(low: 1) else panic("a page has room for an entry")
 }
 
 // The first columns each take one of the entries that are left over.
@@ -65,4 +93,11 @@ test "another column is used as soon as it fits" {
   expect BendTable(entries, 47.3).height() == 15.0
   expect BendTable(entries, 47.5).height() == 10.0
   expect BendTable(entries, 900.0).height() == 5.0
+}
+
+test "a page is filled before the next is begun, and none is empty" {
+  (count, heights): (Int, List<F64>) =
+    each((1, [5.0]), (4, [10.0]), (5, [10.0, 5.0]), (11, [10.0, 15.0, 5.0]))
+  entries = List.filled_by(count, i => i.zero_pad(10))
+  expect BendTable.paged(entries, 47.5, 14.9, 15.0).map(page => page.height()) == heights
 }

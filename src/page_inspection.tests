@@ -3,7 +3,7 @@
 import ./clipping { cells_with_area }
 import ./geometry { Flat, direction }
 import ./polygon { Bounds }
-import ./printout { Label, between, group, number_between, read_outline }
+import ./printout { Label, between, group, number_between, read_outline, read_table }
 
 const drawing_error = 0.002
 
@@ -59,6 +59,11 @@ pub fn inspect_pages(html: Str, drawings: [Text], short: F64, long: F64) {
   var next = 0
   description = between(drawings[0], "<title>", ":")
   for i, drawing in drawings {
+    guide_size = pages[next..].find_where(page => is_tile(page)) else panic("a piece has no tiles")
+    guide = pages[next..next + guide_size]
+    check_guide(guide, drawing)
+    next += guide_size
+
     outline = outline_of(drawing)
     origin = Bounds.of(outline).low
     var tiles = Map<(Int, Int), Tile>()
@@ -79,6 +84,29 @@ pub fn inspect_pages(html: Str, drawings: [Text], short: F64, long: F64) {
 
   expect next == pages.size
 }
+
+// Returns a guide's entries as they're read, down each column of each page.
+pub fn guide_entries(guide: [Text]) -> List<Ink> {
+  guide.flat_map(
+    page => ink_in(page, "bends").sorted_by(ink => (ink.bounds.low.x, ink.bounds.low.y))
+  )
+}
+
+// Each page says whose it is and has some entries, and together they have the drawing's whole
+// table.
+fn check_guide(guide: [Text], drawing: Str) {
+  (description, some(name)) = between(drawing, "<title>", "<").cut_text(": ") else panic("no title")
+  for i, page in guide {
+    expect texts_in(page, "name") == ["Guide to {name}, page {i + 1} of {guide.size}"]
+    expect texts_in(page, "description") == [description] and texts_in(page, "bends") != []
+  }
+
+  entries = guide_entries(guide)
+  expect entries.map(entry => entry.text) == read_table(drawing).map(entry => entry.text)
+  expect entries.all(entry => entry.size >= 3.0)
+}
+
+pub fn texts_in(page: Str, class: Str) -> List<Text> { ink_in(page, class).map(ink => ink.text) }
 
 // `cell` is in the coordinates of the piece's own drawing.
 data Tile { page: Text, cell: Bounds }
@@ -121,7 +149,7 @@ pub data Ink { text: Text = "", size: F64 = 0.0, bounds: Bounds }
 // centered, and any other text starts at its point.
 fn Ink.read(element: Str) -> Ink {
   if not element.starts_with("<text ") { return Ink { bounds: Bounds.of(corners_of(element)) } }
-  text = between(element, ">", "<")
+  text = between(element, ">", "<").replace("&#39;", "'")
   size = number_between(element, `font-size="`, `"`)
   width = 0.636 * size * F64(text.char_count())
   corners = [Flat { x: 0.0, y: -0.93 * size }, Flat { x: width, y: 0.24 * size }]
@@ -180,12 +208,12 @@ fn check_ink(page: Str, size: Flat) {
 fn check_margin(page: Str, name: Str, description: Str) {
   [shown] = ink_in(page, "name") else panic("a tile has one name")
   expect shown.text == name and shown.size >= 3.0
-  expect ink_in(page, "description").map(ink => ink.text) == [description]
+  expect texts_in(page, "description") == [description]
 
   lines = ink_in(page, "bars").map(ink => ink.bounds.size())
   expect lines.any(line => is_at(line, Flat { x: 100.0, y: 0.0 }))
   expect lines.any(line => is_at(line, Flat { x: 0.0, y: 100.0 }))
-  expect ink_in(page, "bar-lengths").map(ink => ink.text) == ["100 mm", "100 mm"]
+  expect texts_in(page, "bar-lengths") == ["100 mm", "100 mm"]
 }
 
 // Each neighbor is named in the margin on its own side, and nothing else is.

@@ -1,7 +1,8 @@
 // Puts the pages for office paper into one file, for a browser to print.
 import markup
-import ./drawing { Layers, outline_on_page, piece_name }
+import ./drawing { Layers, outline_on_page, piece_name, table_entries }
 import ./geometry { Flat }
+import ./guide { draw_guide }
 import ./job { Job }
 import ./piece { Piece }
 import ./svg
@@ -12,12 +13,17 @@ pub fn draw_pages(job: Job, pieces: [Piece], tiling: Tiling) -> Html {
   size = tiling.page_size()
   var pages: Html = ""
   for i, piece in pieces {
+    name = piece_name(i + 1, pieces.size)
     tiled = TiledPiece {
       description: job.description(),
       number: i + 1,
       outline: outline_on_page(piece),
-      layers: Layers(job, piece, piece_name(i + 1, pieces.size)),
+      layers: Layers(job, piece, name),
       grid: tiling.grids[i],
+    }
+
+    for part in draw_guide(tiled, name, table_entries(job, piece), size) {
+      pages.add(page(size, part))
     }
 
     for cell in tiled.grid.cells { pages.add(page(size, draw_tile(tiled, cell, size))) }

@@ -1,6 +1,6 @@
 import ./drawing { draw_piece }
 import ./measures { Heading, Offset, Rectangle }
-import ./page_inspection { best_turn, inspect_pages }
+import ./page_inspection { best_turn, ink_in, inspect_pages, read_pages, texts_in, tile_group }
 import ./paper { Paper }
 import ./printout { between }
 import ./samples { Dials, skewed_job }
@@ -53,4 +53,24 @@ test "trim lines are dotted and crosses are filled, so they don't rely on color"
   html = pages_on(skewed_job(), paper("A4"))
   expect between(html, `<g class="trim"`, ">").contains(`"round" stroke-dasharray="0.01 1.5"`)
   expect between(html, `<g class="crosses"`, ">") == ` fill="#9a4fb0"`
+}
+
+test "the guide's key shows each line as the tiles do, beside its meaning" {
+  [guide, .., tile] = read_pages(pages_on(skewed_job(), paper("A4"))) else panic("too few pages")
+  (class, meaning) = each(
+    ("cut", "cut"),
+    ("bend-up", "bend up, toward you"),
+    ("bend-down", "bend down"),
+    ("marks", "mark, don't bend"),
+    ("trim", "trim the paper"),
+    ("crosses", "match the tiles"),
+  )
+  style = between(guide, "class=\"{class}\"", ">")
+  on_tile = between(tile, "{class}\"", ">")
+  expect style == on_tile.replace(` fill="none"`, "").replace(` stroke-linejoin="round"`, "")
+
+  [sample] = ink_in(guide, class) else panic("expected one sample")
+  words = ink_in(guide, "key").min_by(ink => (ink.bounds.low - sample.bounds.high).length())
+  expect words?.text == meaning
+  expect texts_in(guide, "steps").any(step => step.contains("inside face"))
 }

@@ -1,0 +1,107 @@
+// Draws a piece's guide: how to read and join its tiles, and its table of bends.
+import markup
+import ./bend_table { BendTable }
+import ./geometry { Flat }
+import ./svg
+import ./tile { TiledPiece, crosses, trim_lines }
+
+// Everything is laid out to fit the smallest page, which is 200 mm each way.
+const margin = 10.0
+const text_size = 3.5
+const line_height = 5.0
+const heading_bottom = 25.0
+const steps_top = 43.0
+const table_heading_height = 8.0
+
+const steps: List<Text> = [
+  "1. Print at 100%, with no added margins, and check each tile's 100 mm bars.",
+  "2. Lay the tiles out by row and column. They show the inside face of the piece.",
+  "3. Where two tiles meet, cut one of them along its dotted trim line.",
+  "4. Lay it over the other so that both crosses match, and tape it down.",
+]
+
+// Returns what's on each of the guide's pages.
+pub fn draw_guide(piece: TiledPiece, name: Str, entries: [Text], page_size: Flat) -> List<Html> {
+  front: Html = """
+    {key()}
+    <g class="steps">
+    {paragraph(steps, steps_top)}</g>
+
+    """
+  front_bottom = steps_top + line_height * F64(steps.size)
+
+  width = page_size.x - 2.0 * margin
+  last_top = page_size.y - margin - table_heading_height
+  tables = BendTable.paged(entries, width, last_top - front_bottom, last_top - heading_bottom)
+  List.filled_by(tables.size, i => {
+    title = heading("Guide to {name}, page {i + 1} of {tables.size}", piece.description, width)
+    if i == 0 {
+      "{title}{front}{bends(tables[i], front_bottom)}"
+    } else {
+      "{title}{bends(tables[i], heading_bottom)}"
+    }
+  })
+}
+
+fn heading(title: Str, description: Str, width: F64) -> Html {
+  """
+    <g class="name" font-weight="bold">
+    {svg.text(title, Flat { x: margin, y: 15.0 }, 5.0)}</g>
+    <g class="description">
+    {svg.text(description, Flat { x: margin, y: 22.0 }, svg.size_to_fit(description, 4.0, width))}</g>
+
+    """
+}
+
+fn paragraph(lines: [Text], top: F64) -> List<Html> {
+  List.filled_by(lines.size, i => {
+    svg.text(lines[i], Flat { x: margin, y: top + text_size + line_height * F64(i) }, text_size)
+  })
+}
+
+// The key has two rows of three. This returns the ends of a sample line.
+fn key_sample(index: Int) -> (Flat, Flat) {
+  start = Flat { x: margin + 62.0 * F64(index % 3), y: 29.0 + 7.0 * F64(index / 3) }
+  (start, start + Flat { x: 14.0, y: 0.0 })
+}
+
+fn key() -> Html {
+  meanings = [
+    "cut",
+    "bend up, toward you",
+    "bend down",
+    "mark, don't bend",
+    "trim the paper",
+    "match the tiles",
+  ]
+  words = List.filled_by(meanings.size, i => {
+    svg.text(meanings[i], key_sample(i).1 + Flat { x: 2.0, y: 1.2 }, text_size)
+  })
+
+  lines = List.filled_by(4, i => svg.line(key_sample(i).0, key_sample(i).1))
+  """
+    <g class="cut" stroke="black" stroke-width="0.5">
+    {lines[0]}</g>
+    <g class="bend-up" stroke="#1558c0" stroke-dasharray="6 2">
+    {lines[1]}</g>
+    <g class="bend-down" stroke="#c02a1a" stroke-dasharray="4 1 1 1">
+    {lines[2]}</g>
+    <g class="marks" stroke="#18803a">
+    {lines[3]}</g>
+    {trim_lines([key_sample(4)])}
+    {crosses([key_sample(5).0.mix(key_sample(5).1, 0.5)])}
+    <g class="key">
+    {words}</g>
+    """
+}
+
+fn bends(part: BendTable, top: F64) -> Html {
+  title = "Bends: number, direction, angle from flat, and length in mm"
+  """
+    <g class="bends-heading" font-weight="bold">
+    {svg.text(title, Flat { x: margin, y: top + 6.0 }, text_size)}</g>
+    <g class="bends">
+    {part.draw(Flat { x: margin, y: top + table_heading_height })}</g>
+
+    """
+}

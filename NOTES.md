@@ -81,6 +81,7 @@ None.
   100 mm bars across and down.
 - A guide has the job's description, the key, how to join tiles, a map with numbered rows and columns,
   the check length and the piece's whole table, on further pages if needed.
+- A map with too many rows or columns for their numbers to fit numbers every second, third, … one.
 - The check length is the distance between the outline's two farthest points, to 0.1 mm. Both are
   ringed on the map and on the tiles.
 - Entries and tiles' names are at least 3 mm. A long description is made smaller to fit.

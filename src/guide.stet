@@ -4,6 +4,7 @@ import ./bend_table { BendTable }
 import ./geometry { Flat }
 import ./svg
 import ./tile { TiledPiece, crosses, trim_lines }
+import ./tile_map { draw_map }
 
 // Everything is laid out to fit the smallest page, which is 200 mm each way.
 const margin = 10.0
@@ -13,24 +14,20 @@ const heading_bottom = 25.0
 const steps_top = 43.0
 const table_heading_height = 8.0
 
+// The map leaves this much of the first page for the check length and the start of the table.
+const below_map = 45.0
+
 const steps: List<Text> = [
   "1. Print at 100%, with no added margins, and check each tile's 100 mm bars.",
-  "2. Lay the tiles out by row and column. They show the inside face of the piece.",
+  "2. Lay the tiles out as on the map. They show the inside face of the piece.",
   "3. Where two tiles meet, cut one of them along its dotted trim line.",
   "4. Lay it over the other so that both crosses match, and tape it down.",
 ]
 
 // Returns what's on each of the guide's pages.
 pub fn draw_guide(piece: TiledPiece, name: Str, entries: [Text], page_size: Flat) -> List<Html> {
-  front: Html = """
-    {key()}
-    <g class="steps">
-    {paragraph(steps, steps_top)}</g>
-
-    """
-  front_bottom = steps_top + line_height * F64(steps.size)
-
   width = page_size.x - 2.0 * margin
+  (front, front_bottom) = front_matter(piece, page_size)
   last_top = page_size.y - margin - table_heading_height
   tables = BendTable.paged(entries, width, last_top - front_bottom, last_top - heading_bottom)
   List.filled_by(tables.size, i => {
@@ -41,6 +38,30 @@ pub fn draw_guide(piece: TiledPiece, name: Str, entries: [Text], page_size: Flat
       "{title}{bends(tables[i], heading_bottom)}"
     }
   })
+}
+
+// Returns what comes before the table, and how far down the page it ends.
+fn front_matter(piece: TiledPiece, page_size: Flat) -> (Html, F64) {
+  map_corner = Flat { x: margin, y: steps_top + line_height * F64(steps.size) + 1.0 }
+  room = page_size - map_corner - Flat { x: margin, y: below_map }
+  (map, map_height) = draw_map(piece, map_corner, room, usual_height: 0.3 * page_size.y)
+
+  length = (piece.farthest[1] - piece.farthest[0]).length()
+  check_top = map_corner.y + map_height + 1.0
+  check: List<Text> = [
+    "Check length: {length.to_fixed(1)} mm between the centers of the rings.",
+    "Taping errors add up, so measure it on the joined tiles before you cut.",
+  ]
+  front: Html = """
+    {key()}
+    <g class="steps">
+    {paragraph(steps, steps_top)}</g>
+    {map}
+    <g class="check">
+    {paragraph(check, check_top)}</g>
+
+    """
+  (front, check_top + line_height * F64(check.size))
 }
 
 fn heading(title: Str, description: Str, width: F64) -> Html {

@@ -75,6 +75,7 @@ pub fn inspect_pages(html: Str, drawings: [Text], short: F64, long: F64) {
       next += 1
     }
 
+    check_rings(guide[0], tiles.values(), outline, check_map(guide[0], tiles, outline))
     for (row, column), tile in tiles {
       check_joints(tiles, row, column)
       check_neighbors(tiles, row, column, size)
@@ -139,6 +140,76 @@ fn check_joints(tiles: Map<(Int, Int), Tile>, row: Int, column: Int) {
     [first, second] = matching else panic("{matching.size} crosses match")
     expect (first - second).length() >= 100.0
     expect matching.all(cross => is_at(cross, cross.max(from).min(to)))
+  }
+}
+
+// The map has the piece on its tiles, at one scale and unmirrored. Each number is in line with its
+// row or column, and all are numbered unless there are dozens. This returns the scale and the
+// shift.
+fn check_map(guide: Str, tiles: Map<(Int, Int), Tile>, outline: [Flat]) -> (F64, Flat) {
+  cells = ink_in(guide, "map-tiles").map(ink => ink.bounds)
+  whole = Bounds.of(tiles.values().flat_map(tile => [tile.cell.low, tile.cell.high]))
+  map = Bounds.of(cells.flat_map(cell => [cell.low, cell.high]))
+  scale = map.size().length() / whole.size().length()
+  shift = map.low - whole.low * scale
+  expect cells.size == tiles.size and scale < 0.5
+  for i, tile in tiles.values() {
+    expect is_at(cells[i].low, tile.cell.low * scale + shift)
+    expect is_at(cells[i].high, tile.cell.high * scale + shift)
+  }
+
+  [shape] = elements(guide, "map-piece").map(shape => corners_of(shape)) else panic("one piece")
+  expect shape.size == outline.size
+  for i, point in outline { expect is_at(shape[i], point * scale + shift) }
+
+  step = tiles.values()[0].cell.size() * scale
+  numbers = ink_in(guide, "map-numbers")
+  for axis in 0..2 {
+    count = (map.size().over(step).component(axis)).round()
+    beside =
+      numbers.filter(ink => ink.bounds.high.component(1 - axis) < map.low.component(1 - axis))
+    for ink in beside {
+      place = (ink.bounds.center() - map.low).component(axis)
+      number = ink.text.to_float() else panic("{ink.text} isn't a number")
+      expect place.is_near((number - 0.5) * step.component(axis), 0.05) and ink.size >= 2.5
+    }
+
+    expect F64(beside.size) == count
+      or beside.size > 0 and step.component(axis) < 5.5 and tiles.size > 25
+  }
+
+  (scale, shift)
+}
+
+fn ring_centers(page: Str) -> List<Flat> {
+  var centers = elements(page, "rings").map(circle => point_in(circle, "cx", "cy"))
+  centers.dedup()
+  centers
+}
+
+pub fn check_length(guide: Str) -> Text { between(guide, ">Check length: ", " mm") }
+
+// The tiles ring two points of the outline, which are as far apart as any. Each tile that a ring is
+// on shows it, the map has the same two, and the guide gives their distance.
+fn check_rings(guide: Str, tiles: [Tile], outline: [Flat], map: (F64, Flat)) {
+  var ringed = List<Flat>(), longest = 0.0
+  for center in tiles.flat_map(tile => ring_centers(tile.page)) { ringed.push_unique(center) }
+  for a in outline {
+    for b in outline { longest = max(longest, (a - b).length()) }
+  }
+
+  [first, second] = ringed else panic("{ringed.size} points are ringed")
+  expect (first - second).length().is_near(longest, 2.0 * drawing_error)
+  expect check_length(guide).to_float() is some(length)
+    and length.is_near(longest, 0.05 + drawing_error)
+  expect check_length(guide).cut('.').1?.size == 1 and ring_centers(guide).size == 2
+  for point in ringed {
+    expect outline.has(point)
+    expect ring_centers(guide).any(center => is_at(center, point * map.0 + map.1))
+    for tile in tiles {
+      nearest = point.max(tile.cell.low).min(tile.cell.high)
+      if (point - nearest).max_abs_component() <= 5.0 { expect ring_centers(tile.page).has(point) }
+    }
   }
 }
 
@@ -280,6 +351,10 @@ fn edges_as_lines(outline: [Flat]) -> List<Text> {
 fn corners_of(element: Str) -> List<Flat> {
   if element.starts_with("<line ") {
     return [point_in(element, "x1", "y1"), point_in(element, "x2", "y2")]
+  }
+
+  if element.starts_with("<circle ") {
+    return [-1.0, 1.0].map(way => point_in(element, "cx", "cy") + point_in(element, "r", "r") * way)
   }
 
   if element.starts_with("<polygon ") {

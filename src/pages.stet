@@ -5,6 +5,7 @@ import ./geometry { Flat }
 import ./guide { draw_guide }
 import ./job { Job }
 import ./piece { Piece }
+import ./polygon { farthest_pair }
 import ./svg
 import ./tile { TiledPiece, draw_tile }
 import ./tiling { Tiling }
@@ -14,12 +15,14 @@ pub fn draw_pages(job: Job, pieces: [Piece], tiling: Tiling) -> Html {
   var pages: Html = ""
   for i, piece in pieces {
     name = piece_name(i + 1, pieces.size)
+    outline = outline_on_page(piece)
     tiled = TiledPiece {
       description: job.description(),
       number: i + 1,
-      outline: outline_on_page(piece),
+      outline,
       layers: Layers(job, piece, name),
       grid: tiling.grids[i],
+      farthest: farthest_pair(outline),
     }
 
     for part in draw_guide(tiled, name, table_entries(job, piece), size) {

@@ -3,7 +3,7 @@ import ./measures { Heading, Offset, Rectangle }
 import ./page_inspection { best_turn, ink_in, inspect_pages, read_pages, texts_in, tile_group }
 import ./paper { Paper }
 import ./printout { between }
-import ./samples { Dials, skewed_job }
+import ./samples { Dials, plain_job, skewed_job }
 import ./split { split }
 
 fn inspect_on(job: Job, paper: Paper) {
@@ -30,6 +30,21 @@ test "the pages make the pattern, on the smallest, the largest and the usual pap
 
 test "the pages make any job's patterns, on any paper" (dials: Dials, width: u8, depth: u8) {
   inspect_on(dials.job() else return, paper("{200 + Int(width)}x{200.0 + 2.5 * F64(depth)}"))
+}
+
+// The first needs a long row of tiles, and the second a long column.
+test "the map of a long, thin piece stays on the page" {
+  (width, depth) = each((30_000.0, 1000.0), (1000.0, 30_000.0))
+  job = Job {
+    ..plain_job(),
+    rect: Rectangle { width: 30.0, depth: 30.0 },
+    round: 30.0,
+    height: 29_000.0,
+    sheet: Rectangle { width, depth },
+  }
+
+  expect read_pages(pages_on(job, paper("200x200"))).size > 180
+  inspect_on(job, paper("200x200"))
 }
 
 test "the longest description stays on the smallest page" {

@@ -18,6 +18,10 @@ pub fn Bounds.of(points: [Flat]) -> Bounds {
 
 pub fn Bounds.size(self) -> Flat { @high - @low }
 
+pub fn Bounds.corners(self) -> [Flat; 4] {
+  [@low, Flat { x: @high.x, y: @low.y }, @high, Flat { x: @low.x, y: @high.y }]
+}
+
 pub fn Bounds.grown(self, reach: F64) -> Bounds {
   step = Flat { x: reach, y: reach }
   Bounds { low: @low - step, high: @high + step }
@@ -27,7 +31,7 @@ pub fn Bounds.grown(self, reach: F64) -> Bounds {
 pub fn Bounds.meets_line(self, from: Flat, to: Flat) -> Bool {
   (low, high) = (from.min(to), from.max(to))
   if high.x < @low.x or @high.x < low.x or high.y < @low.y or @high.y < low.y { return false }
-  corners = [@low, Flat { x: @low.x, y: @high.y }, @high, Flat { x: @high.x, y: @low.y }]
+  corners = @corners()
   corners.any(corner => leftness(from, to, corner) <= 0.0)
     and corners.any(corner => leftness(from, to, corner) >= 0.0)
 }
@@ -121,6 +125,24 @@ fn has_crossing(segments: [Segment]) -> Bool {
   }
 
   false
+}
+
+// Returns the two points that are farthest apart.
+pub fn farthest_pair(points: [Flat]) -> [Flat; 2] {
+  require points.size > 0
+
+  var pair = [points[0], points[0]], longest = 0.0
+  for j, to in points {
+    for from in points[..j] {
+      squared = (to - from).length_squared()
+      if squared > longest {
+        pair = [from, to]
+        longest = squared
+      }
+    }
+  }
+
+  pair
 }
 
 // The convex hull, as the start of each edge and the direction in which that edge faces.

@@ -23,6 +23,13 @@ pub fn polygon(corners: [Flat]) -> Html {
     """
 }
 
+pub fn circle(center: Flat, radius: F64) -> Html {
+  """
+    <circle cx="{number(center.x)}" cy="{number(center.y)}" r="{number(radius)}"/>
+
+    """
+}
+
 // Writes level text whose baseline begins at `start`.
 pub fn text(words: Str, start: Flat, size: F64) -> Html {
   """

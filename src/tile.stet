@@ -12,6 +12,9 @@ const overlap = 5.0
 // The shortest border is 160 mm, so its crosses are 120 mm apart.
 const cross_inset = 20.0
 
+// This is less than the overlap, so some tile shows the whole ring.
+const ring_radius = 4.0
+
 // The margin is from 7 to 15 mm from the paper's edge, which leaves room for two lines of text.
 // These are how far their middles are from the edge.
 const outer_line = 9.0
@@ -29,19 +32,22 @@ pub data TiledPiece {
   outline: List<Flat>,
   layers: Layers,
   grid: Grid,
+  farthest: [Flat; 2],  // The ends of the check length.
 }
 
 // The inner SVG keeps the piece's own coordinates, and clips what's beyond its edges. The pattern
-// comes after the joints, so that they can't hide any of it.
+// comes last, so that nothing hides any of it.
 pub fn draw_tile(piece: TiledPiece, cell: Cell, page_size: Flat) -> Html {
   window = piece.grid.bounds(cell).grown(overlap)
   inset = svg.number(cell_margin - overlap)
   (left, top) = (svg.number(window.low.x), svg.number(window.low.y))
   (width, height) = (svg.number(window.size().x), svg.number(window.size().y))
+  ringed = piece.farthest.filter(point => window.grown(ring_radius).meets_line(point, point))
   id_prefix = "piece-{piece.number}-row-{cell.row}-column-{cell.column}-"
   """
     <svg x="{inset}" y="{inset}" width="{width}" height="{height}" viewBox="{left} {top} {width} {height}" overflow="hidden">
     {joints(piece.grid, cell)}
+    {rings(ringed, ring_radius)}
     {piece.layers.draw_part(piece.outline, window, id_prefix)}
     </svg>
     {margin(piece, cell, page_size)}
@@ -129,5 +135,13 @@ pub fn crosses(centers: [Flat]) -> Html {
   """
     <g class="crosses" fill="#9a4fb0">
     {shapes}</g>
+    """
+}
+
+// The small ring says which corner is meant, where several are close together.
+pub fn rings(centers: [Flat], radius: F64) -> Html {
+  """
+    <g class="rings" fill="none" stroke="#9a4fb0" stroke-width="0.4">
+    {centers.flat_map(center => [svg.circle(center, radius), svg.circle(center, radius / 4.0)])}</g>
     """
 }

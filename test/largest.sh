@@ -31,3 +31,20 @@ for piece in out/piece-*.svg; do
       if (entries != folds) { print FILENAME " lists " entries " of its " folds " folds"; exit 1 }
     }' "$piece"
 done
+
+# On the smallest paper, its tiles are counted and refused.
+code=0
+"$PROGRAM" refused --rect 60000x60000 --round 100000 --height 30000 --thickness 1 \
+  --sheet 100000x100000 --tolerance 0.01 --paper 200x200 2> error || code=$?
+[ "$code" = 1 ]
+[ ! -e refused ]
+grep -q 'takes [0-9]\{6\} tiles' error
+
+# This is near the most that can be tiled. A tile has just its own lines, or the file would take
+# hundreds of megabytes, and the guide has the whole table.
+"$PROGRAM" out --rect 27000x27000 --round 27000 --height 8000 --thickness 1 \
+  --sheet 100000x100000 --tolerance 0.01 --paper 2000x2000 > summary
+grep -q "tiles.html   $(grep -c '>piece 1, row ' out/tiles.html) tiles" summary
+[ "$(wc -c < out/tiles.html)" -lt 20000000 ]
+grep '^<text x=.* · ' out/piece-1.svg | cut -d '>' -f 2 > table
+grep '^<text x=.* · ' out/tiles.html | cut -d '>' -f 2 | cmp - table

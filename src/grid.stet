@@ -13,6 +13,14 @@ pub type Grid {
   pub readonly columns: Int,
   pub readonly cells: List<Cell>,
 }
+  // No cell gets two tiles, or one that's out of order.
+  claim every j, later in @cells {
+    every i in 0..j { comes_before(@cells[i], later) }
+  }
+
+spec fn comes_before(one: Cell, other: Cell) -> Bool {
+  one.row < other.row or one.row == other.row and one.column < other.column
+}
 
 // Drawings are rounded to a micron. In whole microns the arithmetic is exact, so an edge that runs
 // along a border can't be taken for a sliver beyond it.
@@ -108,6 +116,25 @@ pub table Edge | rows_down: Int | columns_right: Int {
 pub fn Grid.neighbor(self, cell: Cell, edge: Edge) -> Cell? {
   beyond = Cell { row: cell.row + edge.rows_down, column: cell.column + edge.columns_right }
   if @cells.has(beyond) { beyond } else { none }
+}
+
+// Tiles that meet name each other, and have the very same border, from which their crosses are set.
+pub proof fn neighbors_agree(grid: Grid, cell: Cell, edge: Edge) {
+  require grid.cells.has(cell)
+
+  claim if grid.neighbor(cell, edge) is some(other) {
+    grid.neighbor(other, opposite(edge)) == cell
+      and identical(grid.border(other, opposite(edge)), grid.border(cell, edge))
+  }
+}
+
+spec fn opposite(edge: Edge) -> Edge {
+  match edge {
+    :top => :bottom
+    :right => :left
+    :bottom => :top
+    :left => :right
+  }
 }
 
 // Returns the ends of a cell's edge, from left to right or from top to bottom.

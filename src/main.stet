@@ -35,6 +35,26 @@ claim before output.save(folder, drawings, view, _) {
   }
 }
 
+// Tiles are saved just when paper was given, and they're those of the same pieces on that paper. So
+// a job with too many tiles saves nothing.
+claim before output.save(_, _, _, tiles) {
+  any cli.read<Options>(_, _, _, _, _) returned options {
+    (tiles is none) == (options.paper is none)
+      and if tiles is some(pages) {
+        any split(job) returned pieces {
+          any Tiling.choose(outlines, paper) returned tiling {
+            identical(job, options.job)
+              and options.paper is some(given)
+              and identical(paper, given)
+              and outlines.size == pieces.size
+              and (every i, piece in pieces { identical(outlines[i], outline_on_page(piece)) })
+              and pages == draw_pages(job, pieces, tiling)
+          }
+        }
+      }
+  }
+}
+
 claim never uses files except [output.save]
 
 fn report(exit_code: u8, message: Str) -> u8 {

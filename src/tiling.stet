@@ -22,6 +22,23 @@ pub fn TooManyTiles.message(self) -> Text {
 }
 
 pub fn Tiling.choose(outlines: [List<Flat>], paper: Paper) -> Tiling {
+  spec upright = Tiling.turned(outlines, paper, :portrait)
+  spec sideways = Tiling.turned(outlines, paper, :landscape)
+
+  // A job is refused just when it needs over 300 tiles either way, and is told the smaller count.
+  claim fails == (upright.tile_count() > 300 and sideways.tile_count() > 300)
+  claim if fails TooManyTiles { count, .. } {
+    count == min(upright.tile_count(), sideways.tile_count())
+  }
+
+  // Otherwise it's turned the way that takes fewer, and a tie is portrait.
+  claim if succeeds {
+    identical(
+      result,
+      if upright.tile_count() <= sideways.tile_count() { upright } else { sideways },
+    )
+  }
+
   portrait = Tiling.turned(outlines, paper, :portrait)
   landscape = Tiling.turned(outlines, paper, :landscape)
   best = if landscape.tile_count() < portrait.tile_count() { landscape } else { portrait }
@@ -30,6 +47,9 @@ pub fn Tiling.choose(outlines: [List<Flat>], paper: Paper) -> Tiling {
 }
 
 fn Tiling.turned(outlines: [List<Flat>], paper: Paper, orientation: Orientation) -> Tiling {
+  claim identical(result.paper, paper) and result.orientation == orientation
+  claim result.grids.size == outlines.size
+
   cell_size = paper.size(orientation).map(length => length - 2.0 * cell_margin)
   Tiling { paper, orientation, grids: outlines.map(outline => Grid.over(outline, cell_size)) }
 }

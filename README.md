@@ -3,7 +3,8 @@
 Develops an offset, tilted square-to-round duct adapter into flat sheet metal patterns. It divides
 the surface into narrow triangles, lays them flat at their true lengths, and writes a full-size SVG
 for each piece, with bend lines, angles, collars, seam laps and a table of bends, and a small view of
-the finished adapter. It makes one piece if that fits your sheet, or else two, or else four.
+the finished adapter. It makes one piece if that fits your sheet, or else two, or else four. If you
+have no plotter, it also divides the patterns into tiles for office paper.
 
 ## Running it
 Build it with `stet build`, which writes tmp/main. Then name a folder for the drawings:
@@ -32,10 +33,12 @@ Measure in millimeters, with the rectangle lying on the bench and the round open
 | `--rect-collar MM`, `--round-collar MM` | depth of each collar, or 0 for none | 25 |
 | `--lap MM` | width of each seam's lap | 12 |
 | `--tolerance MM` | how far any length may be off. A finer one makes more bends | 0.5 |
+| `--paper SIZE` | also save tiles for `A4`, `A3`, `letter`, or two lengths from 200 to 2000, such as `610x914` | no tiles |
 
-A run replaces the folder's piece-1.svg to piece-4.svg and view.svg. It exits with 1 if the adapter
-can't be made, with 2 for a wrong option, and with 3 if the drawings can't be saved. If only the
-summary can't be written, it exits with 101.
+A run replaces the folder's piece-1.svg to piece-4.svg, view.svg and tiles.html, and removes those
+that it doesn't make. It exits with 1 if the adapter can't be made or needs over 300 tiles, with 2 for
+a wrong option, and with 3 if the drawings can't be saved. If only the summary can't be written, it
+exits with 101.
 
 ## Reading a pattern
 The drawing shows the **inside** of the adapter. Print it at 100%, and check the 100 mm bar.
@@ -52,6 +55,22 @@ The drawing shows the **inside** of the adapter. Print it at 100%, and check the
   long, or if a tab has less room than about 3 by 6 mm.
 - Green lines are only marks. Put each `LAP` inside the edge that has the same letter, with that
   edge on the green line.
+
+## Printing on office paper
+With `--paper A4`, the job above also saves tiles.html, and the summary counts its tiles:
+
+      tiles.html   17 tiles on A4 paper, portrait
+
+Open that file in a browser, and print it at 100% on one side of the paper, with no added margins,
+headers or footers. Each piece has a guide, and then its tiles, row by row.
+1. Check the two 100 mm bars on the tiles.
+2. Lay them out as on the guide's map. Each margin names the tiles that it joins. Where there's no
+   metal, there's no tile.
+3. Where two tiles meet, cut one along its dotted trim line. Lay it over the other so that both
+   crosses match, and tape it down.
+4. Measure between the centers of the two rings, and compare that with the guide's check length.
+
+The guide also has the key and the piece's whole table of bends.
 
 ## What's proved, and what isn't
 **Proved,** for runs that don't crash
@@ -71,12 +90,21 @@ The drawing shows the **inside** of the adapter. Print it at 100%, and check the
 - The list that a piece's labels and table are made from has each of its bends and collar folds once,
   in order, and no two in a series have the same number. Dividing the table into columns keeps every
   entry, in order. An entry's words and figures, and where anything is on the page, are only tested.
+- Dividing a table among the guide's pages keeps every entry, in order. That they're drawn, and fit
+  the page, is only tested.
+- The paper is turned whichever way has fewer cells with metal, and a tie is portrait. Paper is
+  refused just when both ways have over 300, and the refusal holds the smaller count. A piece's cells
+  are listed row by row, with none twice. Finding which cells have metal is only tested.
+- Two cells that meet are each other's neighbors, and have the very same border. Drawing the trim
+  lines and crosses on it is only tested.
+- Tiles are saved just when paper is given, and are drawn from the same pieces as the SVGs, for that
+  paper. The paper has no part in the split or in the other drawings.
 - What's saved is the drawing of each of those pieces, under its own number, and the view, for the
   job and the folder that were read from the command line. A job only exits with 0 if they were all
   saved, and a refused job writes and removes nothing. The files' names and what's in a drawing are
   only tested.
-- No drawing is written until the folder has been locked and all of the earlier drawings have been
-  removed. That the lock is held until the end is only tested.
+- No drawing is written until the folder has been locked and all of the earlier drawings and tiles
+  have been removed. That the lock is held until the end is only tested.
 
 **Checked on every run,** before anything is written as SVG
 - Every edge and diagonal of every triangle, collar and lap is as long on the flat as on the
@@ -103,10 +131,21 @@ The drawing shows the **inside** of the adapter. Print it at 100%, and check the
 - On a few jobs, labels with room are whole, and a number alone is no smaller than the label would be
   without it. A small tab that isn't bent can be an exception (see NOTES.md).
 - The page is full size, its bar is 100 mm long, and its key matches its lines.
-- The folder never holds drawings of two jobs, even if the disk or the power fails, the run is
-  killed, or two runs share it.
+- The tiles make the whole pattern. src/page_inspection.tests reads tiles.html back, and compares it
+  with the pieces' SVGs, for a few jobs and for generated jobs and papers. It checks that:
+  - the tiles are those cells in which clipping the outline leaves some area, in order;
+  - each is centered and full size, and has every line and label that's within 5 mm of its cell, in
+    the same place and style;
+  - tiles that meet have a trim line and two matching crosses at least 100 mm apart, and name each
+    other, and each has its name, the job's description and the bars;
+  - the guide has the whole table, a true map and the right check length, whose ends are ringed;
+  - no ink is within 7 mm of an edge, and the words in a margin or a guide cover nothing.
+- Chromium prints each page on one piece of paper of the right size. No other browser has been tried.
+- The folder never holds drawings or tiles of two jobs, even if the disk or the power fails, the run
+  is killed, or two runs share it.
 - Reading the options, the limits at which openings collide, the view and the summary.
 
 The tests estimate the width of text, since the font is the viewer's own. Nothing checks that a bend's
 label is clear of the other words on its panel. Coordinates are rounded to 0.001 mm, so a number under
-0.01 mm may stray over a line. No pattern has been tried in metal.
+0.01 mm may stray over a line. A browser is slow to print hundreds of tiles with
+thousands of bends. No pattern has been tried on paper or in metal.

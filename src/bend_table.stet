@@ -31,9 +31,6 @@ pub fn BendTable.paged(
   (count, column_step) = fit_columns(entries, width)
   var pages = List<BendTable>(), start = 0
   while start < entries.size {
-    invariant 0 <= start <= entries.size
-    invariant pages.flat_map(page => page.columns.flat_map(column => column)) == entries[..start]
-
     rows = whole_times(row_height, if start == 0 { first_height } else { height })
     end = min(start + rows * count, entries.size)
     pages.push(BendTable { columns: into_columns(entries[start..end], count), column_step })

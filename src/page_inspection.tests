@@ -175,7 +175,7 @@ fn check_map(guide: Str, tiles: Map<(Int, Int), Tile>, outline: [Flat]) -> (F64,
     }
 
     expect F64(beside.size) == count
-      or beside.size > 0 and step.component(axis) < 5.5 and tiles.size > 25
+      or beside.size > 0 and step.component(axis) < 3.21 and tiles.size > 25
   }
 
   (scale, shift)

@@ -25,14 +25,15 @@ pub fn draw_map(piece: TiledPiece, top_left: Flat, room: Flat, usual_height: F64
   )
 
   step = grid.cell_size * scale
-  widest = number_size * svg.width_per_size("{grid.columns}")
+  is_crowded = step.x < number_size * svg.width_per_size("{grid.columns}") + number_gap
+  along = if is_crowded { Flat { x: 0.0, y: 1.0 } } else { Flat { x: 1.0, y: 0.0 } }
   var numbers: Html = ""
-  for column in numbered(grid.columns, step.x, widest + number_gap) {
-    center = Flat { x: origin.x + step.x * (F64(column) - 0.5), y: top_left.y + 3.0 }
-    numbers.add(svg.label("{column}", center, number_size))
+  for column in numbered(grid.columns, step.x) {
+    center = Flat { x: origin.x + step.x * (F64(column) - 0.5), y: top_left.y + 2.4 }
+    numbers.add(svg.label("{column}", center, number_size, along))
   }
 
-  for row in numbered(grid.rows, step.y, number_size + number_gap) {
+  for row in numbered(grid.rows, step.y) {
     center = Flat { x: top_left.x + 4.0, y: origin.y + step.y * (F64(row) - 0.5) }
     numbers.add(svg.label("{row}", center, number_size))
   }
@@ -50,9 +51,9 @@ pub fn draw_map(piece: TiledPiece, top_left: Flat, room: Flat, usual_height: F64
 }
 
 // Returns the rows or the columns to number. That's all of them, unless their numbers would touch.
-fn numbered(count: Int, step: F64, needed: F64) -> List<Int> {
-  stride = (needed / step).ceil().to_int() else panic("a cell has a size")
+fn numbered(count: Int, step: F64) -> List<Int> {
+  stride = ((number_size + number_gap) / step).ceil().to_int() else panic("a cell has a size")
   List.filled_by(count.ceil_div(stride), i => 1 + i * stride)
 }
 
-expect numbered(3, 3.0, 3.0) == [1, 2, 3] and numbered(7, 1.1, 3.0) == [1, 4, 7]
+expect numbered(3, 3.3) == [1, 2, 3] and numbered(7, 1.1) == [1, 4, 7]

@@ -67,7 +67,7 @@ test "the longest description stays on the smallest page" {
 test "trim lines are dotted and crosses are filled, so they don't rely on color" {
   html = pages_on(skewed_job(), paper("A4"))
   expect between(html, `<g class="trim"`, ">").contains(`"round" stroke-dasharray="0.01 1.5"`)
-  expect between(html, `<g class="crosses"`, ">") == ` fill="#9a4fb0"`
+  expect between(html, `<g class="crosses"`, ">") == ` fill="#bd85d0"`
 }
 
 test "the guide's key shows each line as the tiles do, beside its meaning" {

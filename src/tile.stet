@@ -120,6 +120,7 @@ pub fn trim_lines(ends: [(Flat, Flat)]) -> Html {
 }
 
 // A cross is four wedges that meet at a point. They're diagonal, so that trimming leaves two.
+// They're pale, so that a label which falls on one can still be read.
 pub fn crosses(centers: [Flat]) -> Html {
   var shapes: Html = ""
   for center in centers {
@@ -133,7 +134,7 @@ pub fn crosses(centers: [Flat]) -> Html {
   }
 
   """
-    <g class="crosses" fill="#9a4fb0">
+    <g class="crosses" fill="#bd85d0">
     {shapes}</g>
     """
 }

@@ -1,7 +1,10 @@
 # Notes
 
 ## Open questions about the spec
-None.
+- Should `--seam` be allowed to cost more pieces? On a 1000x800 sheet, README.md's adapter fits in one
+  piece, but not with its seam on the left. The ticket doesn't lift rule 3, so `--seam left` makes the
+  usual one piece there, and the summary says that the seam isn't on the left. It could instead make
+  two pieces, or refuse the job.
 
 ## Rules that must always hold
 1. Every line on my pattern is as long as it is on the finished piece, within the tolerance. So is
@@ -20,6 +23,7 @@ None.
     shifted or mirrored.
 12. With only the pages of tiles.html, I can read every bend's entry.
 13. The paper never changes the split or the other drawings.
+14. Wherever the seam goes, the pattern folds into the same adapter.
 
 ## Other rules
 - Seams run up the middles of the flat sides, so that a lap lies flat. "Fewer pieces won't fit" is
@@ -39,7 +43,15 @@ None.
   how much shorter its whole perimeter is.
 - Among plans with the fewest pieces, even halves come before a quarter and three quarters, then the
   shortest seams, and then one lap on each piece.
-- Seams are lettered from A, counterclockwise from the front as seen from above.
+- `--seam` takes the first of those plans that has a seam on that side. If none of them has, the files
+  are as they are without it, and the summary has a note that says so (rule 3).
+- `--seam` takes just `front`, `right`, `back` or `left`, in lower case. It isn't in the job's
+  description.
+- A job that's refused without `--seam` is refused in the same words with it. That includes one with
+  over 300 tiles, even if the chosen seam would take fewer. If only the chosen seam takes over 300, the
+  job is refused with that count.
+- Seams are lettered from A, counterclockwise from the front as seen from above, whichever was asked
+  for.
 - A piece may reach the sheet's very edge. The SVG's page is larger than the piece, by a 10 mm margin,
   a footer and the table of bends, none of which takes room on the sheet.
 - A lap is mitered at 45° or less, and stops at the collars, whose ends butt together.

@@ -1,5 +1,6 @@
 // Chooses how many pieces to make, and where the seams go.
 import ./job { Job }
+import ./measures { Side }
 import ./pattern { Pattern }
 import ./piece { Piece, can_be_cut }
 import ./polygon { crosses_itself }
@@ -18,8 +19,9 @@ pub fn Misfit.message(self) -> Text {
   }
 }
 
-// Returns the fewest pieces that can each be cut from the job's sheet.
-pub fn split(job: Job) -> List<Piece> {
+// Returns the fewest pieces that can each be cut from the job's sheet. They have a seam on the side
+// `seam`, unless that would take more pieces.
+pub fn split(job: Job, seam: Side? = none) -> List<Piece> {
   // No plan whose pieces can all be cut has fewer, and the job is refused only if there's none.
   claim every plan: Plan {
     if is_allowed(plan) and can_cut(job, Surface(job), plan) {
@@ -46,10 +48,19 @@ pub fn split(job: Job) -> List<Piece> {
   }
 
   surface = Surface(job)
-  plan = fewest_pieces(plans_by_preference(surface), plan => can_cut(job, surface, plan))
-    else fail misfit(job, surface)
-
+  plan = choose_plan(job, surface, seam) else fail misfit(job, surface)
   plan.spans().map(span => cut(job, surface, span) else panic("the plan was just tried"))
+}
+
+fn choose_plan(job: Job, surface: Surface, seam: Side?) -> Plan? {
+  plans = plans_by_preference(surface)
+  usual = try fewest_pieces(plans, plan => can_cut(job, surface, plan))
+  side = seam else return usual
+  if usual.is_cut(side) { return usual }
+
+  plans.first_where(plan => {
+    plan.is_cut(side) and plan.piece_count() == usual.piece_count() and can_cut(job, surface, plan)
+  }) else usual
 }
 
 fn cut(job: Job, surface: Surface, span: Span) -> Piece? {

@@ -1,7 +1,7 @@
 import ./geometry { direction }
 import ./measures { Offset, Rectangle }
 import ./polygon { Bounds }
-import ./samples { Dials, plain_job }
+import ./samples { Dials, plain_job, skewed_job }
 
 fn on_sheet(width: F64, depth: F64) -> Job {
   Job { ..plain_job(), sheet: Rectangle { width, depth } }
@@ -86,5 +86,52 @@ test "there are no more pieces than in a plan that's known to fit" (
       placed = piece.placement.apply(point)
       expect 0.0 <= placed.x <= sheet.width and 0.0 <= placed.y <= sheet.depth
     }
+  }
+}
+
+fn spans_of(pieces: [Piece]) -> List<Span> { pieces.map(piece => piece.pattern.span) }
+
+fn seam_sides(pieces: [Piece]) -> List<Side> { spans_of(pieces).map(span => span.start.side) }
+
+test "one piece has its seam on the side that's asked for, even if another is shorter" {
+  side = each(Side.all)
+  expect seam_sides(split(skewed_job(), side)) == [side]
+}
+
+test "two pieces have a seam on the side that's asked for, and are still counted from the front" {
+  job = on_sheet(1000.0, 500.0)
+  expect seam_sides(split(job, each(Side.front, Side.back))) == [:front, :back]
+  expect seam_sides(split(job, each(Side.right, Side.left))) == [:right, :left]
+}
+
+// This tries every plan, and ranks those that fit as NOTES.md does.
+fn best_plan(job: Job, side: Side) -> Plan? {
+  surface = Surface(job)
+  fitting =
+    all_plans().filter(plan => plan.piece_count() is 1 | 2 | 4 and can_cut(job, surface, plan))
+  fitting.min_by(plan => {
+    seams = Side.all.filter(seam => plan.joint(seam) is not :uncut)
+    is_uneven = seams is [one, other] and other != one.opposite()
+    length = seams.sum(seam => surface.seam_length(seam)).round()
+    laps_on_starts = seams.count(seam => plan.joint(seam) is :lap_on_start)
+    (seams.size, not seams.has(side), is_uneven, length, laps_on_starts)
+  })
+}
+
+// The sheet only just holds some plan's pieces, so that other sides' seams often don't fit.
+test "the side that's asked for ranks below the number of pieces, and above all else" (
+  dials: Dials,
+  plan: Plan,
+  side: Side,
+) {
+  roomy = Job { ..dials.job() else return, tolerance: 9.0 }
+  size = size_needed(roomy, Surface(roomy), plan) else return
+  job = Job { ..roomy, sheet: Rectangle { width: size.x + 1.0, depth: size.y + 1.0 } }
+  best = best_plan(job, side) else panic("the sheet was made for a plan")
+  (usual, pieces) = (split(job), split(job, side))
+  expect spans_of(pieces) == best.spans()
+  expect pieces.size == usual.size
+  if seam_sides(usual).has(side) or not best.is_cut(side) {
+    expect spans_of(pieces) == spans_of(usual)
   }
 }

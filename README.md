@@ -33,6 +33,7 @@ Measure in millimeters, with the rectangle lying on the bench and the round open
 | `--rect-collar MM`, `--round-collar MM` | depth of each collar, or 0 for none | 25 |
 | `--lap MM` | width of each seam's lap | 12 |
 | `--tolerance MM` | how far any length may be off. A finer one makes more bends | 0.5 |
+| `--seam SIDE` | put a seam up the middle of the `front`, `right`, `back` or `left`, unless that takes more pieces | the program chooses |
 | `--paper SIZE` | also save tiles for `A4`, `A3`, `letter`, or two lengths from 200 to 2000, such as `610x914` | no tiles |
 
 A run replaces the folder's piece-1.svg to piece-4.svg, view.svg and tiles.html, and removes those

@@ -4,6 +4,7 @@ import io
 import system
 import ./drawing { draw_piece, outline_on_page }
 import ./job { Job }
+import ./measures { Side }
 import ./output
 import ./pages { draw_pages }
 import ./paper { Paper }
@@ -16,17 +17,21 @@ import ./view { draw_view }
 data Options {
   folder: cli.File,  // where to write the drawings
   job: Job,
+  seam: Side?,    // put a seam on this side, unless that takes more pieces
   paper: Paper?,  // also save tiles to print on A4, A3, letter, or a size such as 610x914
 }
 
-Options is cli.Cli { folder as "FOLDER", paper as "--paper SIZE" }
+Options is cli.Cli {
+  folder as "FOLDER", seam as "--seam SIDE", paper as "--paper SIZE"
+}
 
-// What's saved is a drawing of each piece that `split` made for the job on the command line, in
-// order, and a view of them all. So a job that's refused saves nothing.
+// What's saved is a drawing of each piece that `split` made for the job and the seam on the command
+// line, in order, and a view of them all. So a job that's refused saves nothing.
 claim before output.save(folder, drawings, view, _) {
   any cli.read<Options>(_, _, _, _, _) returned options {
-    any split(job) returned pieces {
+    any split(job, seam) returned pieces {
       identical(job, options.job)
+        and seam == options.seam
         and folder == options.folder.path()
         and view == draw_view(job, pieces)
         and drawings.size == pieces.size
@@ -41,9 +46,10 @@ claim before output.save(_, _, _, tiles) {
   any cli.read<Options>(_, _, _, _, _) returned options {
     (tiles is none) == (options.paper is none)
       and if tiles is some(pages) {
-        any split(job) returned pieces {
+        any split(job, seam) returned pieces {
           any Tiling.choose(outlines, paper) returned tiling {
             identical(job, options.job)
+              and seam == options.seam
               and options.paper is some(given)
               and identical(paper, given)
               and outlines.size == pieces.size
@@ -70,7 +76,7 @@ fn main() -> u8 {
   options = cli.read<Options>("duct") catch e { return cli.report(e) }
   job = options.job
   if job.obstacle() is some(obstacle) { return report(1, obstacle.message) }
-  pieces = split(job) catch misfit { return report(1, misfit.message()) }
+  pieces = split(job, options.seam) catch misfit { return report(1, misfit.message()) }
   var tiling: Tiling? = none
   if options.paper is some(paper) {
     outlines = pieces.map(piece => outline_on_page(piece))

@@ -3,11 +3,11 @@ import server/scenarios {
   check_concurrent, main_host, power_loss, read_file, run_command, set_disk_fault, write_file,
 }
 import ./inspection { inspect }
-import ./measures { Heading, Offset, Rectangle }
+import ./measures { Heading, Offset, Rectangle, Side }
 import ./page_inspection {
   check_length, elements, guide_entries, inspect_pages, is_tile, read_pages, texts_in, tile_group,
 }
-import ./printout { Printout, between, read_table }
+import ./printout { Printout, between, is_inside, read_table }
 import ./samples { plain_job, skewed_job }
 
 const plain = "out --rect 400x300 --round 250 --height 300 --thickness 0.8 --sheet 2000x1000"
@@ -515,4 +515,147 @@ test "however a run ends, the next leaves only its own files" with scenarios {
 test "two jobs at once in one folder act as if one ran after the other" with scenarios {
   paper = each("", "--paper A3")
   with_tool(() => check_concurrent("{plain} --sheet 1000x500 {paper}", "{plain} --round 200"))
+}
+
+const hood = "{plain} --offset 120,-45 --tilt 20 --toward back"
+
+fn hood_job() -> Job {
+  Job { ..skewed_job(), toward: Heading { degrees: 90.0 }, thickness: 0.8 }
+}
+
+// Returns the seam letters on each panel that has this side's name.
+fn letters_on(drawing: Str, name: Str) -> List<Text> {
+  printout = Printout.read(drawing)
+  printout.panels.filter_map(corners => {
+    panel = corners.map(i => printout.outline[i])
+    labels = printout.labels.filter(label => is_inside(label.center, panel))
+    if not labels.any(label => label.text == name) { return none }
+    labels.filter(label => label.layer == "letters").map(label => label.text).join("")
+  })
+}
+
+test "a seam at the back halves the back, and leaves the front whole" with scenarios {
+  with_tool(() => {
+    result = run_command("{plain} --seam back")
+    expect result.exit_code == 0
+    expect result.stdout == """
+      400x300 to Ø250, height 300, 0.8 mm metal
+      1 piece for a 2000x1000 sheet
+        piece-1.svg  1202.3x515.1, 56 bends, from A (back) to A (back, lap)
+        view.svg     the finished adapter
+
+      """
+    [drawing] = saved_drawings() else panic("expected one piece")
+    expect letters_on(drawing, "BACK") == ["A", "A"]
+    expect letters_on(drawing, "FRONT") == [""]
+    job = Job { ..plain_job(), thickness: 0.8 }
+    inspect(job, saved_drawings(), split(job, :back))
+  })
+}
+
+test "the view and the table follow the seam" with scenarios {
+  with_tool(() => {
+    result = run_command("{hood} --seam right")
+    expect result.exit_code == 0
+    expect result.stdout == """
+      400x300 to Ø250, height 300, offset 120,-45, tilt 20° toward back, 0.8 mm metal
+      1 piece for a 2000x1000 sheet
+        piece-1.svg  840.6x752.9, 58 bends, from A (right) to A (right, lap)
+        view.svg     the finished adapter
+
+      """
+    view = read_file("out/view.svg") else panic("there's no view")
+    expect view.contains(">RIGHT, seam A<") and view.count(", seam ") == 1
+    inspect(hood_job(), saved_drawings(), split(hood_job(), :right))
+  })
+}
+
+test "the tiles follow the seam" with scenarios {
+  with_tool(() => {
+    result = run_command("{hood} --seam left --paper A3")
+    expect result.exit_code == 0
+    expect result.stdout == """
+      400x300 to Ø250, height 300, offset 120,-45, tilt 20° toward back, 0.8 mm metal
+      1 piece for a 2000x1000 sheet
+        piece-1.svg  1309.8x460.1, 58 bends, from A (left) to A (left, lap)
+        view.svg     the finished adapter
+        tiles.html   8 tiles on A3 paper, landscape
+
+      """
+    expect letters_on(saved_drawings()[0], "LEFT") == ["A", "A"]
+    inspect_pages(saved_tiles(), saved_drawings(), 297.0, 420.0)
+  })
+}
+
+test "the seam that's asked for needn't be A" with scenarios {
+  with_tool(() => {
+    result = run_command("{hood} --sheet 1000x600 --seam left")
+    expect result.exit_code == 0
+    expect result.stdout == """
+      400x300 to Ø250, height 300, offset 120,-45, tilt 20° toward back, 0.8 mm metal
+      2 pieces for a 1000x600 sheet
+        piece-1.svg  662.6x429.3, 30 bends, from A (right) to B (left, lap)
+        piece-2.svg  698.4x394.8, 28 bends, from B (left) to A (right, lap)
+        view.svg     the finished adapter
+
+      """
+    for drawing in saved_drawings() {
+      expect letters_on(drawing, "RIGHT") == ["A"] and letters_on(drawing, "LEFT") == ["B"]
+    }
+
+    job = Job { ..hood_job(), sheet: Rectangle { width: 1000.0, depth: 600.0 } }
+    inspect(job, saved_drawings(), split(job, :left))
+  })
+}
+
+test "asking for a seam that's there anyway changes nothing" with scenarios {
+  with_tool(() => {
+    result = run_command("{hood} --sheet 1000x600 --seam back")
+    expect result.exit_code == 0
+    expect result.stdout == """
+      400x300 to Ø250, height 300, offset 120,-45, tilt 20° toward back, 0.8 mm metal
+      2 pieces for a 1000x600 sheet
+        piece-1.svg  700.1x394.5, 29 bends, from A (front) to B (back, lap)
+        piece-2.svg  601.5x496.3, 29 bends, from B (back) to A (front, lap)
+        view.svg     the finished adapter
+
+      """
+    files = saved_files_and_tiles()
+    expect run_command("{hood} --sheet 1000x600") == result
+    expect saved_files_and_tiles() == files
+  })
+}
+
+test "a seam changes neither four pieces, nor the refusal of a smaller sheet" with scenarios {
+  with_tool(() => {
+    result = run_command("{plain} --sheet 500x450 --seam left")
+    expect result.exit_code == 0
+    expect result.stdout == """
+      400x300 to Ø250, height 300, 0.8 mm metal
+      4 pieces for a 500x450 sheet
+        piece-1.svg  391.1x345.3, 14 bends, from A (front) to B (right, lap)
+        piece-2.svg  386.4x356.4, 14 bends, from B (right) to C (back, lap)
+        piece-3.svg  391.1x345.3, 14 bends, from C (back) to D (left, lap)
+        piece-4.svg  386.4x356.4, 14 bends, from D (left) to A (front, lap)
+        view.svg     the finished adapter
+
+      """
+    files = saved_files_and_tiles()
+    expect run_command("{plain} --sheet 500x450") == result
+    expect saved_files_and_tiles() == files
+
+    refused = run_command("{plain} --sheet 300x300 --seam left")
+    expect refused.exit_code == 1 and refused.stdout == "" and refused.stderr.contains("387x357")
+    expect run_command("{plain} --sheet 300x300") == refused
+    expect saved_files_and_tiles() == files
+  })
+}
+
+test "a seam has to be a side's name" with scenarios {
+  value = each(" 90", " 0", " -90", " Front", " LEFT", " fr", " top", " left,right", "=", "")
+  with_tool(() => {
+    result = run_command("{plain} --seam{value}")
+    expect result.exit_code == 2 and result.stdout == "" and result.stderr.contains("--seam")
+    expect all_in_folder() == []
+  })
 }

@@ -18,6 +18,7 @@ expect_failure() {
 
 "$PROGRAM" --help > help
 grep -q '^usage: duct' help
+grep -q '^  --seam SIDE ' help
 
 duct jobs/first --sheet 500x450
 grep -q '^4 pieces for a 500x450 sheet$' summary

@@ -89,6 +89,6 @@ fn main() -> u8 {
     return report(3, "{e}")
   }
 
-  for line in summary(job, pieces, tiling) { Console.print(line) }
+  for line in summary(job, pieces, options.seam, tiling) { Console.print(line) }
   0
 }

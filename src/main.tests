@@ -659,3 +659,29 @@ test "a seam has to be a side's name" with scenarios {
     expect all_in_folder() == []
   })
 }
+
+test "a seam that would take more pieces stays where it was, and the summary says so"
+    with scenarios {
+  (sheet, side, count) = each(("1000x800", "left", "1 piece"), ("700x430", "front", "2 pieces"))
+  with_tool(() => {
+    without = run_command("{hood} --sheet {sheet}")
+    files = saved_files_and_tiles()
+    result = run_command("{hood} --sheet {sheet} --seam {side}")
+    expect result.exit_code == 0 and result.stderr == ""
+    expect result.stdout
+      == without.stdout
+        + "note: no seam is on the {side}, since with one there it can't be made in {count} for this sheet\n"
+    expect saved_files_and_tiles() == files
+  })
+}
+
+test "a seam that needs uneven pieces gets them, with no note" with scenarios {
+  with_tool(() => {
+    expect run_command("{hood} --sheet 1100x440").stdout.contains("from A (right) to B (left, lap)")
+    result = run_command("{hood} --sheet 1100x440 --seam back")
+    expect result.stdout.contains("from A (back) to B (left, lap)")
+    expect not result.stdout.contains("note")
+    job = Job { ..hood_job(), sheet: Rectangle { width: 1100.0, depth: 440.0 } }
+    inspect(job, saved_drawings(), split(job, :back))
+  })
+}

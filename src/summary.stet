@@ -2,17 +2,21 @@
 import ./faces { FaceKind }
 import ./geometry { short }
 import ./job { Job }
+import ./measures { Side }
 import ./output { piece_file, tiles_file, view_file }
 import ./seams { SeamEdge }
 import ./piece { Piece }
 import ./sheet { rounded_up }
 import ./tiling { Tiling }
 
-pub fn summary(job: Job, pieces: [Piece], tiling: Tiling? = none) -> List<Text> {
-  var lines: List<Text> = [
-    job.description(),
-    "{pieces.size.with_noun("piece", "pieces")} for a {job.sheet} sheet",
-  ]
+pub fn summary(
+  job: Job,
+  pieces: [Piece],
+  seam: Side? = none,
+  tiling: Tiling? = none,
+) -> List<Text> {
+  piece_count = pieces.size.with_noun("piece", "pieces")
+  var lines: List<Text> = [job.description(), "{piece_count} for a {job.sheet} sheet"]
   for i, piece in pieces {
     size = rounded_up(piece.placement.size, steps_per_mm: 10.0)
     span = piece.pattern.span
@@ -26,6 +30,12 @@ pub fn summary(job: Job, pieces: [Piece], tiling: Tiling? = none) -> List<Text> 
   if tiling is some(tiles) {
     count = tiles.tile_count().with_noun("tile", "tiles")
     lines.push("  {tiles_file}   {count} on {tiles.paper} paper, {tiles.orientation.name}")
+  }
+
+  if seam is some(side) and not pieces.any(piece => piece.pattern.span.start.side == side) {
+    lines.push(
+      "note: no seam is on the {side.name}, since with one there it can't be made in {piece_count} for this sheet"
+    )
   }
 
   lines + notes(job, pieces)

@@ -8,6 +8,7 @@ import ./measures { Side }
 import ./output
 import ./pages { draw_pages }
 import ./paper { Paper }
+import ./piece { Piece }
 import ./split { split }
 import ./summary { summary }
 import ./tiling { Tiling }
@@ -67,6 +68,10 @@ fn report(exit_code: u8, message: Str) -> u8 {
   io.report(exit_code, "duct: {system.unquoted_line(message)}")
 }
 
+fn tile(pieces: [Piece], paper: Paper) -> Tiling {
+  Tiling.choose(pieces.map(piece => outline_on_page(piece)), paper)
+}
+
 fn main() -> u8 {
   // Once a job has been read, the run only reports success if its drawings were saved.
   claim if result == 0 {
@@ -79,8 +84,13 @@ fn main() -> u8 {
   pieces = split(job, options.seam) catch misfit { return report(1, misfit.message()) }
   var tiling: Tiling? = none
   if options.paper is some(paper) {
-    outlines = pieces.map(piece => outline_on_page(piece))
-    tiling = Tiling.choose(outlines, paper) catch excess { return report(1, excess.message()) }
+    // A job that has too many tiles without --seam is refused with the same count.
+    if options.seam is not none {
+      usual = split(job) catch misfit { return report(1, misfit.message()) }
+      _ = tile(usual, paper) catch excess { return report(1, excess.message()) }
+    }
+
+    tiling = tile(pieces, paper) catch excess { return report(1, excess.message()) }
   }
 
   drawings = List.filled_by(pieces.size, i => draw_piece(job, pieces[i], i + 1, pieces.size))

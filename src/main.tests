@@ -685,3 +685,34 @@ test "a seam that needs uneven pieces gets them, with no note" with scenarios {
     inspect(job, saved_drawings(), split(job, :back))
   })
 }
+
+const large =
+  "out --rect 2000x1500 --round 1000 --height 1200 --offset 500,200 --thickness 1 --sheet 9000x9000"
+
+// The large job's pattern takes 301 tiles, but 300 if it's cut at the front, and 311 at the left.
+test "a job that's refused without a seam is refused in the same words with one" with scenarios {
+  (command, words) = each(
+    ("{plain} --height 60 --tilt 30", "comes down"),
+    ("{plain} --round 80 --height 150 --round-collar 60", "overlaps"),
+    ("{hood} --sheet 300x300", "too small"),
+    ("{large} --paper 205x205", "301 tiles"),
+  )
+  with_tool(() => {
+    without = run_command(command)
+    expect without.exit_code == 1 and without.stderr.contains(words)
+    for side in Side.all {
+      expect run_command("{command} --seam {side.name}") == without
+    }
+
+    expect all_in_folder() == []
+  })
+}
+
+test "a seam that alone takes too many tiles is refused with its own count" with scenarios {
+  with_tool(() => {
+    refused = run_command("{large} --paper 205x206 --seam left")
+    expect refused.exit_code == 1 and refused.stdout == "" and refused.stderr.contains("307 tiles")
+    expect all_in_folder() == []
+    expect run_command("{large} --paper 205x206").stdout.contains("299 tiles")
+  })
+}

@@ -83,6 +83,9 @@ spec fn letters_agree(one: SeamEdge, other: SeamEdge) -> Bool {
 
 pub fn Plan.spans(self) -> List<Span> {
   claim result.size == @piece_count()
+  claim every side: Side {
+    @is_cut(side) == any span in result { span.start.side == side }
+  }
 
   // Each seam has two edges and exactly one lap, and a side that isn't cut has neither.
   claim every side: Side {

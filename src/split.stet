@@ -29,6 +29,29 @@ pub fn split(job: Job, seam: Side? = none) -> List<Piece> {
     }
   }
 
+  // The seam is where it was asked for, if any plan with that many pieces can be cut with one
+  // there.
+  claim if succeeds and seam is some(side) {
+    every plan: Plan {
+      if plan.is_cut(side)
+          and plan.piece_count() == result.size
+          and can_cut(job, Surface(job), plan) {
+        has_seam(result, side)
+      }
+    }
+  }
+
+  // The seams and laps are the usual ones, unless that's changed to get the seam that was asked
+  // for.
+  claim if succeeds and usual_plan(job, Surface(job)) is some(plan) {
+    result.map(piece => piece.pattern.span) == plan.spans()
+      or seam is some(side) and not plan.is_cut(side) and has_seam(result, side)
+  }
+
+  // Whether a job is refused, and why, doesn't depend on the seam.
+  claim fails == (usual_plan(job, Surface(job)) is none)
+  claim if fails Misfit(reason) { identical(reason, misfit(job, Surface(job))) }
+
   // It's only said to overlap if no sheet would help.
   claim if fails :overlaps_itself { always_overlaps(job, Surface(job)) }
 
@@ -48,18 +71,43 @@ pub fn split(job: Job, seam: Side? = none) -> List<Piece> {
   }
 
   surface = Surface(job)
-  plan = choose_plan(job, surface, seam) else fail misfit(job, surface)
+  usual = usual_plan(job, surface) else fail misfit(job, surface)
+  plan = move_seam(usual, seam, plans_by_preference(surface), plan => can_cut(job, surface, plan))
   plan.spans().map(span => cut(job, surface, span) else panic("the plan was just tried"))
 }
 
-fn choose_plan(job: Job, surface: Surface, seam: Side?) -> Plan? {
-  plans = plans_by_preference(surface)
-  usual = try fewest_pieces(plans, plan => can_cut(job, surface, plan))
+spec fn has_seam(pieces: [Piece], side: Side) -> Bool {
+  any piece in pieces { piece.pattern.span.start.side == side }
+}
+
+// Returns the plan that's used when no side is asked for.
+fn usual_plan(job: Job, surface: Surface) -> Plan? {
+  fewest_pieces(plans_by_preference(surface), plan => can_cut(job, surface, plan))
+}
+
+// Unless the usual plan has a seam on that side, returns the first that has one and works with as
+// few pieces. If there's none, the usual plan stays.
+fn move_seam(usual: Plan, seam: Side?, plans: [Plan], works: pure fn(Plan) -> Bool) -> Plan {
+  proved require every plan: Plan { plans.has(plan) }
+
+  claim result.piece_count() == usual.piece_count()
+  claim if result != usual {
+    works(result) and seam is some(side) and result.is_cut(side) and not usual.is_cut(side)
+  }
+
+  claim if seam is some(side) {
+    every plan: Plan {
+      if plan.is_cut(side) and plan.piece_count() == usual.piece_count() and works(plan) {
+        result.is_cut(side)
+      }
+    }
+  }
+
   side = seam else return usual
   if usual.is_cut(side) { return usual }
 
   plans.first_where(plan => {
-    plan.is_cut(side) and plan.piece_count() == usual.piece_count() and can_cut(job, surface, plan)
+    plan.is_cut(side) and plan.piece_count() == usual.piece_count() and works(plan)
   }) else usual
 }
 

@@ -48,3 +48,14 @@ grep -q "tiles.html   $(grep -c '>piece 1, row ' out/tiles.html) tiles" summary
 [ "$(wc -c < out/tiles.html)" -lt 20000000 ]
 grep '^<text x=.* · ' out/piece-1.svg | cut -d '>' -f 2 > table
 grep '^<text x=.* · ' out/tiles.html | cut -d '>' -f 2 | cmp - table
+
+# With a seam and paper, the search is made twice, and the usual pattern's tiles are still refused.
+code=0
+"$PROGRAM" refused --rect 60000x60000 --round 100000 --height 30000 --thickness 1 \
+  --sheet 100000x100000 --tolerance 0.01 --paper 200x200 --seam left 2> seam_error || code=$?
+[ "$code" = 1 ]
+cmp error seam_error
+
+"$PROGRAM" out --rect 27000x27000 --round 27000 --height 8000 --thickness 1 \
+  --sheet 100000x100000 --tolerance 0.01 --paper 2000x2000 --seam left > summary
+grep -q 'from A (left) to A (left, lap)' summary

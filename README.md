@@ -41,6 +41,19 @@ that it doesn't make. It exits with 1 if the adapter can't be made or needs over
 a wrong option, and with 3 if the drawings can't be saved. If only the summary can't be written, it
 exits with 101.
 
+## Choosing the seam's side
+The program favors short seams. To keep one away from a wall or the underside, name another side, as
+in `--seam left`. One piece then has its seam there, and two pieces have one of their two there, even
+if that makes them uneven. Four pieces have a seam on every side anyway. Letters and pieces still count
+from the front, so your seam needn't be A.
+
+**The option never adds pieces.** If a seam on your side would take more, you get the usual pattern
+and a note. A larger sheet usually helps. With `--sheet 1000x800 --seam left`, the job above ends with:
+
+    note: no seam is on the left, since with one there it can't be made in 1 piece for this sheet
+
+A job that's refused without `--seam` is refused in the same words with it, even for too many tiles.
+
 ## Reading a pattern
 The drawing shows the **inside** of the adapter. Print it at 100%, and check the 100 mm bar.
 - Cut the black outline, which is alone in the SVG group `cut`.
@@ -82,6 +95,10 @@ The guide also has the key and the piece's whole table of bends.
   sheet. A sheet is refused only if no plan passes. That covers every plan with seams in the middles
   of the sides, but each piece is checked at just one angle. That the angle chosen fits whenever any
   does is only tested.
+- With `--seam`, there's a seam on that side if any plan with the fewest pieces has one there and
+  passes that check. If none does, or the usual plan has one there anyway, the seams and laps are the
+  usual ones. The option has no part in refusing a sheet or an overlap. Which of several such plans is
+  taken, the summary's note, and that other refusals keep their words are only tested.
 - A job is said to overlap itself only if every plan has a piece that does, so that no sheet would
   help. That a suggested sheet is large enough is only tested.
 - No piece can be drawn without having passed that check.
@@ -93,9 +110,10 @@ The guide also has the key and the piece's whole table of bends.
   entry, in order. An entry's words and figures, and where anything is on the page, are only tested.
 - Dividing a table among the guide's pages keeps every entry, in order. That they're drawn, and fit
   the page, is only tested.
-- The paper is turned whichever way has fewer cells with metal, and a tie is portrait. Paper is
+- The paper is turned whichever way has fewer cells with metal, and a tie is portrait. Pieces are
   refused just when both ways have over 300, and the refusal holds the smaller count. A piece's cells
-  are listed row by row, with none twice. Finding which cells have metal is only tested.
+  are listed row by row, with none twice. Finding which cells have metal is only tested, and so is
+  that with `--seam` the usual pieces are held to that limit first.
 - Two cells that meet are each other's neighbors, and have the very same border. Drawing the trim
   lines and crosses on it is only tested.
 - Tiles are saved just when paper is given, and are drawn from the same pieces as the SVGs, for that

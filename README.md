@@ -87,43 +87,41 @@ headers or footers. Each piece has a guide, and then its tiles, row by row.
 The guide also has the key and the piece's whole table of bends.
 
 ## What's proved, and what isn't
-**Proved,** for runs that don't crash
-- The pieces are those of one plan of seams. In it, each seam has two edges with the same letter,
-  which no other seam has, and exactly one of them has a lap. Each quarter of the adapter is in
-  exactly one piece. Turning those laps, letters and quarters into shapes is only tested.
-- There are one, two or four pieces, and no plan with fewer passes the check below for fitting the
-  sheet. A sheet is refused only if no plan passes. That covers every plan with seams in the middles
-  of the sides, but each piece is checked at just one angle. That the angle chosen fits whenever any
-  does is only tested.
-- With `--seam`, there's a seam on that side if any plan with the fewest pieces has one there and
-  passes that check. If none does, or the usual plan has one there anyway, the seams and laps are the
-  usual ones. The option has no part in refusing a sheet or an overlap. Which of several such plans is
-  taken, the summary's note, and that other refusals keep their words are only tested.
-- A job is said to overlap itself only if every plan has a piece that does, so that no sheet would
-  help. That a suggested sheet is large enough is only tested.
-- No piece can be drawn without having passed that check.
-- The search for crossings misses none that comparing every two edges would find, and reports none
-  that isn't there. The formula for whether two edges cross is only tested, and edges that just touch
-  don't count.
-- The list that a piece's labels and table are made from has each of its bends and collar folds once,
-  in order, and no two in a series have the same number. Dividing the table into columns keeps every
-  entry, in order. An entry's words and figures, and where anything is on the page, are only tested.
-- Dividing a table among the guide's pages keeps every entry, in order. That they're drawn, and fit
-  the page, is only tested.
-- The paper is turned whichever way has fewer cells with metal, and a tie is portrait. Pieces are
-  refused just when both ways have over 300, and the refusal holds the smaller count. A piece's cells
-  are listed row by row, with none twice. Finding which cells have metal is only tested, and so is
-  that with `--seam` the usual pieces are held to that limit first.
-- Two cells that meet are each other's neighbors, and have the very same border. Drawing the trim
-  lines and crosses on it is only tested.
-- Tiles are saved just when paper is given, and are drawn from the same pieces as the SVGs, for that
-  paper. The paper has no part in the split or in the other drawings.
-- What's saved is the drawing of each of those pieces, under its own number, and the view, for the
-  job and the folder that were read from the command line. A job only exits with 0 if they were all
-  saved, and a refused job writes and removes nothing. The files' names and what's in a drawing are
-  only tested.
-- No drawing is written until the folder has been locked and all of the earlier drawings and tiles
-  have been removed. That the lock is held until the end is only tested.
+A *plan* says which sides have a seam up their middle, and which edge of each seam has the lap. It
+*fits* if each piece lies within the sheet, and its outline doesn't cross itself. The *usual* plan is
+the one that you get without `--seam`.
+
+**Proved,** for runs that don't crash. These rules are about what the program chooses. How it draws
+those choices, and how it reports them in the summary or in a refusal, is only tested.
+- Each seam has exactly one lap, and a letter of its own on both edges.
+- Each quarter of the adapter is in exactly one piece.
+- You get the fewest pieces of any plan that fits: one, two or four. A sheet is refused only if no plan
+  fits. Each piece is tried at one angle on the sheet, and that no other angle would do better is only
+  tested. So is the size of sheet that a refusal suggests.
+- `--seam` puts a seam on your side whenever that fits without more pieces. Otherwise, or if there's one
+  there anyway, you get the usual plan. The option never changes whether a job is refused for its sheet
+  or for an overlap.
+- A job is refused for an overlap only if every plan has one, so that no sheet would help.
+- The search for an overlap misses no two edges that cross. Telling whether two edges cross is only
+  tested, and edges that just touch don't count.
+- Each bend and collar fold has a number of its own, in order. Dividing the table into columns and
+  pages keeps every entry, in order. An entry's words and figures are only tested.
+- The paper is turned whichever way takes fewer tiles, and a tie is portrait. A pattern has too many
+  tiles just when both ways take over 300. A piece's tiles come row by row, with none twice. Finding
+  which tiles are needed is only tested. So is the rule that, with `--seam`, the usual plan has to be
+  within the limit too.
+- If one tile has another as its neighbor, the reverse is true too, and they have the very same border.
+  That every two tiles that meet are found to be neighbors is only tested.
+- A job exits with 0 only if each piece's drawing and the view were saved in your folder. Tiles are
+  saved just when you give `--paper`, and are made from the same pieces. The paper never changes the
+  split or the other drawings. The files' names are only tested.
+- Nothing is written or removed unless the pieces fit and their tiles are within the limit. That other
+  refusals leave the folder alone is only tested.
+- No drawing is written until the folder is locked, and the earlier drawings and tiles are removed. That
+  the lock is held until the end is only tested.
+
+Which plan is preferred among those with the fewest pieces isn't proved. A piece sometimes gets two
+laps where one on each would fit (see REVIEWS.md).
 
 **Checked on every run,** before anything is written as SVG
 - Every edge and diagonal of every triangle, collar and lap is as long on the flat as on the

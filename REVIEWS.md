@@ -61,3 +61,61 @@ Three sentences said more than their claims do:
   and then refused for the usual pattern's tiles.
 - "Pieces are refused just when both ways have over 300." That's true of one pattern, but not of a job
   with `--seam` (4 above). Nor does any claim keep the command from refusing a job that can be made.
+
+## 2027-01-07, at c4ffc39 (a second look at the same code)
+One more minor bug. Again, no wrong length or panic was found. The bug above is still open.
+
+### Bug: a folder whose path ends in `/.` is refused
+    mkdir out
+    tmp/main out/. --rect 400x300 --round 250 --height 300 --thickness 0.8 --sheet 3000x1500
+
+**Right answer:** the drawings in out, and exit 0. That's a folder that can be written, and `.`,
+`out/./` and `out/..` all work. A script that passes `"$PWD/$folder"` gives such a path for `.`.
+
+**What it did:** it saved nothing, and exited with 3, with a message that doesn't name the folder. So
+did `./.` and `"$PWD/."`. If out is missing, it's made, and left empty.
+
+    duct: "(an invalid path, such as one with a name that's empty, . or .., or contains a slash)": the path or the operation is invalid
+
+### For the owner to decide
+These follow README.md and NOTES.md, but could hurt a user.
+1. **The tabs' marked lengths don't add up to the round opening.** `--rect 650x550 --round 800 --height
+   300 --thickness 1 --sheet 3000x1500` lists 92 tabs of 27.3, or 2511.6 mm, for a circumference of
+   2516.4. Each figure is within the tolerance, but a worker who steps them off with dividers ends
+   4.8 mm short. The sum was over 0.5 mm out in 1,078 of 1,503 jobs, and up to 8.3 mm out with
+   `--tolerance 0.1`. Should they keep their running total right, as the angles do?
+2. **A run removes files that it didn't make, without a word.** A hand-written tiles.html and
+   piece-3.svg were both removed by a job of one piece with no `--paper`. That matters most for `.`.
+3. **A save that fails costs the earlier job's drawings.** With `ulimit -f 4` standing in for a full
+   disk, the run exits with 3, and leaves the folder empty. The message doesn't say that they're gone.
+4. **The tolerance can cost a second piece,** as a lap or a collar can (3 in the first review). `--rect
+   1200x750 --round 80 --height 150 --thickness 1 --sheet 5000x5000` takes two pieces, but one of
+   931.6x1289.9 with `--tolerance 0.1`. Nothing says why.
+5. **"2 pieces for a 1000x600 sheet" can be read as one sheet.** Each piece is fitted by itself, so they
+   may need a sheet each. Should the summary say so?
+6. **The view can put a hidden seam's letter on the collar.** For `--rect 400x400 --round 250 --height 30
+   --round-collar 100 --thickness 0.8 --sheet 2000x1000`, the corner picture seems to have B on the
+   right. The picture from above says that it's at the back. With the default collars, 21 of 2,846
+   views had a letter on a hidden spot.
+
+### What was tried
+- 12,000 random jobs, tilted up to 90°, with nearly half within 1 mm of the limits for a collision.
+  None panicked. Every sheet that a refusal suggested was enough, and a 1 mm round collar, or none,
+  cured all 719 refusals for an overlap. In 916 other refusals, a sheet 1% smaller than the suggested
+  one was too small.
+- The number of pieces stayed the same when the sheet's sides were swapped, the sheet was cut to the
+  summary's sizes, the job was turned by 90°, or the tilt was given as negative, toward the other side.
+- 3,425 jobs' SVGs were parsed as XML. No outline crossed itself as it's drawn, in exact arithmetic, and
+  no bend of a body went down. At tolerances of 0.1 and over, each bend's label was nearest to a line
+  with its entry's length and direction.
+- Tiles were printed by Chromium on six papers, and measured in the PDFs. The bars were within 0.002 mm
+  of 100. A job of 249 tiles printed in 14 s, and in 58 s with 1,024 bends.
+- The words of 1,883 guides' pages and tiles' margins were measured in Chromium's font and in DejaVu
+  Sans, some with very long descriptions. None was within 7 mm of an edge, or on other words.
+- Eleven views were looked at, with steep tilts, flares, long offsets and deep collars.
+- Folders given as empty, `-`, `..`, bytes that aren't UTF-8, a dangling link, and one job's inside
+  another's; a drawing with a hard link; a folder locked by another program; a full or closed output.
+- Numbers such as `-0`, `-.5`, `1e-300`, `1,200` and `300mm`.
+
+Nothing was tried on paper, in metal or in another browser. The patterns weren't folded again, and
+README.md's list of what's proved wasn't checked again.

@@ -716,3 +716,24 @@ test "a seam that alone takes too many tiles is refused with its own count" with
     expect run_command("{large} --paper 205x206").stdout.contains("299 tiles")
   })
 }
+
+test "equal tabs are marked a digit apart, so that their figures add up" with scenarios {
+  with_tool(() => {
+    result =
+      run_command("out --rect 650x550 --round 800 --height 300 --thickness 1 --sheet 3000x1500")
+    expect result.exit_code == 0
+    expect result.stdout == """
+      650x550 to Ø800, height 300, 1 mm metal
+      1 piece for a 3000x1500 sheet
+        piece-1.svg  2513.7x465.9, 96 bends, from A (right) to A (right, lap)
+        view.svg     the finished adapter
+
+      """
+    tabs = read_table(saved_drawings()[0]).filter(entry => entry.text.starts_with("T"))
+    figures = tabs.map(tab => between(tab.text, "· ", "<"))
+    expect figures[..3] == ["27.3", "27.4", "27.3"]
+    expect figures.size == 92
+    expect figures.count(figure => figure == "27.4") == 43
+    expect figures.count(figure => figure == "27.3") == 49
+  })
+}

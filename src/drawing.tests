@@ -257,6 +257,17 @@ test "the drawings make the adapter at a fine tolerance" (dials: Dials) {
   inspect(job, draw_all(job, pieces), pieces)
 }
 
+test "the tabs' figures add up on either side of the tolerance that adds a digit" (dials: Dials) {
+  job = Job {
+    ..Dials { ..dials, round: 0 }.job() else return,
+    round_collar: 5.0,
+    tolerance: each(0.099, 0.1),
+  }
+
+  pieces = split(job) catch _ { return }
+  inspect(job, draw_all(job, pieces), pieces)
+}
+
 test "the drawings show two letters and one lap for each seam" (dials: Dials) {
   all = drawings(dials.job() else return) catch _ { return }
   letters =

@@ -34,7 +34,9 @@ pub fn inspect(job: Job, drawings: [Text], pieces: [Piece], speck_size: F64 = 0.
     check_no_overlap(own)
     check_table(drawing, printout)
     lines = numbered_lines(printout, own, pieces[i].pattern.span.start)
-    check_bends(job, printout, own, lines, read_table(drawing).map(entry => entry.text))
+    entries = read_table(drawing).map(entry => entry.text)
+    check_bends(job, printout, own, lines, entries)
+    check_tabs_add_up(job, printout, own, lines, entries)
     panels.append(own)
   }
 
@@ -378,6 +380,26 @@ fn check_bends(
     specks = printout.specks.filter(speck => speck.text == numbered[at].0)
     [label] = (labels + specks) else panic("{entry} has {labels.size} labels")
     expect label.text == whole and label.size >= 2.5 or label.text == numbered[at].0
+  }
+}
+
+// Stepping off the tabs by their figures stays within half a last digit of the true total.
+fn check_tabs_add_up(
+  job: Job,
+  printout: Printout,
+  panels: [Panel],
+  numbered: [(Text, Line)],
+  entries: [Text],
+) {
+  last_digit = if job.tolerance < 0.1 { 0.01 } else { 0.1 }
+  var stepped = 0.0, total = 0.0
+  for i, (name, line) in numbered {
+    if not name.starts_with("T") { continue }
+    [one, other] = printout.panels_beside(line) else panic("a line has two sides")
+    total += hinge_between(panels[one], panels[other]).length()
+    stepped += number_between(entries[i], "· ", "<")
+    expect stepped.is_near(total, last_digit / 2.0 + arithmetic_error)
+    expect is_zero(stepped - (stepped / last_digit).round() * last_digit)
   }
 }
 

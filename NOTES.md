@@ -24,6 +24,8 @@
 12. With only the pages of tiles.html, I can read every bend's entry.
 13. The paper never changes the split or the other drawings.
 14. Wherever the seam goes, the pattern folds into the same adapter.
+15. Stepping off a piece's tabs by their figures never leaves me more than half a last digit from the
+    true total.
 
 ## Other rules
 - Seams run up the middles of the flat sides, so that a lap lies flat. "Fewer pieces won't fit" is
@@ -60,7 +62,9 @@
 - A lap or a collar whose miters meet before its full depth comes to a point, and the summary says so.
 - Angles are marked to 0.01°. The body's are rounded up or down to keep their running total right, so
   two equal bends may be marked 0.01° apart.
-- Lengths are marked to 0.1 mm, or to 0.01 mm if the tolerance is under 0.1 mm.
+- Lengths are marked to 0.1 mm, or to 0.01 mm if the tolerance is under 0.1 mm. The tabs' are rounded
+  up or down to keep each piece's running total right, so two equal tabs may be marked a last digit
+  apart.
 - Each piece numbers its body's bends from 1, its rectangular collar's folds from C1 and its tabs
   from T1, from the seam after "from" in its summary line to the seam after "to". A fold of 0° is
   numbered too, and a lap's line isn't.

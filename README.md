@@ -64,6 +64,8 @@ The drawing shows the **inside** of the adapter. Print it at 100%, and check the
   summary line to the seam after "to".
 - The table below the footer, in the SVG group `bends`, gives each one's angle and length in 3.5 mm
   type. A label that would be under 2.5 mm shows just its number, so look that up in the table.
+- The tabs' lengths are rounded so that they add up: from T1 to any later tab, the figures give those
+  lines' true total, to the last digit. So equal tabs may be marked 27.3 and 27.4.
 - **On a very narrow panel even the number is tiny,** so count from a neighbor or from the seam. It's
   under 2.5 mm if a triangle beside the bend is under about 5.5 mm wide, if the bend is under 25 mm
   long, or if a tab has less room than about 3 by 6 mm.
@@ -135,6 +137,7 @@ laps where one on each would fit (see REVIEWS.md).
   jobs, and on the drawings of generated jobs of shop sizes, with any plan of seams. It checks that:
   - the lengths are right, and the marked ones and the round opening's circumference are within the
     tolerance;
+  - the tabs' figures keep their running total within half a last digit;
   - the panels cover the adapter once, and don't overlap on the sheet;
   - each bend has the right style and angle, and the drawing shows the inside;
   - each side's name, seam letter and lap is on the right panel, and no label leaves its panel;

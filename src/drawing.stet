@@ -2,7 +2,7 @@
 import markup
 import ./bend_table { BendTable }
 import ./faces { Bend, Face }
-import ./folds { Fold, marked_degrees, number_folds }
+import ./folds { Fold, marked_degrees, marked_step, number_folds }
 import ./geometry { Flat, short }
 import ./job { Job }
 import ./measures { Side }
@@ -43,8 +43,19 @@ pub fn draw_piece(job: Job, piece: Piece, number: Int, count: Int) -> Html {
 
 pub fn piece_name(number: Int, count: Int) -> Text { "piece {number} of {count}" }
 
+// A worker steps off the tabs one after another, so their lengths keep a running total.
 pub fn table_entries(job: Job, piece: Piece) -> List<Text> {
-  number_folds(piece.pattern).map(fold => entry_text(piece, fold, job.tolerance))
+  var entries = List<Text>(), stepped = 0.0
+  for fold in number_folds(piece.pattern) {
+    if fold.series is :round_collar {
+      entries.push(entry_text(piece, fold, job.tolerance, stepped))
+      stepped += length_on_page(piece, fold.bend)
+    } else {
+      entries.push(entry_text(piece, fold, job.tolerance))
+    }
+  }
+
+  entries
 }
 
 pub fn outline_on_page(piece: Piece) -> List<Flat> {
@@ -59,6 +70,11 @@ fn on_page(piece: Piece, point: Flat) -> Flat {
 
 fn ends_on_page(piece: Piece, bend: Bend) -> (Flat, Flat) {
   (on_page(piece, bend.from.flat), on_page(piece, bend.to.flat))
+}
+
+fn length_on_page(piece: Piece, bend: Bend) -> F64 {
+  (from, to) = ends_on_page(piece, bend)
+  (to - from).length()
 }
 
 fn corners_on_page(piece: Piece, face: Face) -> List<Flat> {
@@ -165,9 +181,10 @@ fn angle_text(degrees: F64) -> Text {
 
 fn number_and_angle(fold: Fold) -> Text { "{fold.name()}: {angle_text(fold.degrees)}" }
 
-fn entry_text(piece: Piece, fold: Fold, tolerance: F64) -> Text {
-  (from, to) = ends_on_page(piece, fold.bend)
-  length = short((to - from).length(), if tolerance < 0.1 { 2 } else { 1 })
+// `stepped` is the true total of the lines that are stepped off before this one.
+fn entry_text(piece: Piece, fold: Fold, tolerance: F64, stepped: F64 = 0.0) -> Text {
+  places = if tolerance < 0.1 { 2 } else { 1 }
+  length = marked_step(stepped, stepped + length_on_page(piece, fold.bend), places)
   "{number_and_angle(fold)} · {length}"
 }
 

@@ -128,7 +128,8 @@ fn read_creases(drawing: Str) -> List<Crease> {
     label = entries.get(between(shown, ">", "<")) else shown
     line = lines.min_by(line => line.distance_to(center)) else panic("there are no lines")
     if label.contains("·") {
-      expect number_between(label, "· ", "<").is_near((line.to - line.from).length(), 0.052)
+      rounding = if between(label, ">", ":").starts_with("T") { 0.102 } else { 0.052 }
+      expect number_between(label, "· ", "<").is_near((line.to - line.from).length(), rounding)
     }
 
     word = if line.angle > 0.0 { ": UP " } else if line.angle < 0.0 { ": DOWN " } else { ": " }

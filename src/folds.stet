@@ -77,10 +77,13 @@ fn flap_folds(series: Series, flaps: [Flap]) -> List<Fold> {
   })
 }
 
-// Returns the degrees to mark on a bend, when the bends before it add up to `turned`. It's the
-// total that's rounded, so that errors don't add up around the adapter.
+// Returns the degrees to mark on a bend, when the bends before it add up to `turned`.
 pub fn marked_degrees(bend: Bend, turned: F64 = 0.0) -> F64 {
-  before = turned.to_degrees().round_to(2)
-  after = (turned + bend.angle).to_degrees().round_to(2)
-  (after - before).round_to(2)
+  marked_step(turned.to_degrees(), (turned + bend.angle).to_degrees(), places: 2)
+}
+
+// Returns the figure to mark for a step from one running total to the next. It's the totals that
+// are rounded, so that errors don't add up around the adapter.
+pub fn marked_step(before: F64, after: F64, places: Int) -> F64 {
+  (after.round_to(places) - before.round_to(places)).round_to(places)
 }

@@ -371,11 +371,11 @@ fn check_bends(
     expect (marked == 0.0) == (line.layer == "marks")
     is_in_body = one.role is :body and other.role is :body
     expect marked.is_near(degrees, if is_in_body { 0.0101 } else { 0.0051 })
+    is_tab = one.role is :round_collar or other.role is :round_collar
     length = number_between(entry, "· ", "<")
-    expect length.is_near((to - from).length(), 0.05 + drawing_error)
+    expect length.is_near((to - from).length(), (if is_tab { 0.1 } else { 0.05 }) + drawing_error)
     expect length.is_near(hinge_between(one, other).length(), job.tolerance)
 
-    is_tab = one.role is :round_collar or other.role is :round_collar
     whole = if is_tab { between(entry, "", " · ") } else { entry }
     specks = printout.specks.filter(speck => speck.text == numbered[at].0)
     [label] = (labels + specks) else panic("{entry} has {labels.size} labels")

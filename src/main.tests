@@ -118,7 +118,7 @@ test "a bend with no room for its label is read from the table" with scenarios {
       "15: UP 34.77° · 601.4",
       "C1: DOWN 59.04° · 150.4",
       "T1: UP 58.56° · 13.1",
-      "T48: UP 56.77° · 13.1",
+      "T48: UP 56.77° · 13.2",
     ])
     labels = Printout.read(drawing).labels.map(label => label.text)
     expect labels.has("1: UP 2° · 238.6") and labels.has("15")
@@ -183,7 +183,7 @@ test "a long table and the footer are both on the page" with scenarios {
       """
     expect_table(saved_drawings()[0], (300, 5, 296), [
       "1: UP 0.73° · 361.64",
-      "T296: DOWN 5.17° · 2.66",
+      "T296: DOWN 5.17° · 2.67",
     ])
     job = Job { ..plain_job(), thickness: 0.8, tolerance: 0.02 }
     inspect(job, saved_drawings(), split(job))

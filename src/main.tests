@@ -201,6 +201,7 @@ test "deep tabs aren't cut back to save a split" with scenarios {
         piece-1.svg  491.1x299.5, 18 bends, from A (front) to B (back, lap)
         piece-2.svg  491.1x299.5, 18 bends, from B (back) to A (front, lap)
         view.svg     the finished adapter
+      note: no sheet would allow fewer pieces, since one would overlap itself
       note: a tab of the round collar has room for only 47.01 of its 50 mm, and comes to a point
 
       """
@@ -338,6 +339,7 @@ test "a piece on one tile has no trim lines or crosses" with scenarios {
         piece-2.svg  491.1x299.5, 18 bends, from B (back) to A (front, lap)
         view.svg     the finished adapter
         tiles.html   2 tiles on 610x914 paper, portrait
+      note: no sheet would allow fewer pieces, since one would overlap itself
       note: a tab of the round collar has room for only 47.01 of its 50 mm, and comes to a point
 
       """
@@ -735,5 +737,48 @@ test "equal tabs are marked a digit apart, so that their figures add up" with sc
     expect figures.size == 92
     expect figures.count(figure => figure == "27.4") == 43
     expect figures.count(figure => figure == "27.3") == 49
+  })
+}
+
+test "the sheet isn't blamed for a seam that would make a piece overlap" with scenarios {
+  shape = "--rect 1100x550 --round 160 --height 80 --offset -50,-300"
+  command = "out {shape} --thickness 0.6 --sheet 100000x100000"
+  with_tool(() => {
+    result = run_command("{command} --seam front")
+    expect result.exit_code == 0
+    expect result.stdout == """
+      1100x550 to Ø160, height 80, offset -50,-300, 0.6 mm metal
+      1 piece for a 100000x100000 sheet
+        piece-1.svg  1611.6x795.8, 48 bends, from A (back) to A (back, lap)
+        view.svg     the finished adapter
+      note: no seam is on the front, since with one there a piece would overlap itself
+
+      """
+    files = saved_files_and_tiles()
+    expect run_command(command).exit_code == 0
+    expect saved_files_and_tiles() == files
+  })
+}
+
+test "the summary says when no sheet would allow fewer pieces" with scenarios {
+  command = "out --rect 1150x800 --round 160 --height 80 --thickness 2 --sheet 9000x9000"
+  with_tool(() => {
+    result = run_command(command)
+    expect result.exit_code == 0
+    expect result.stdout == """
+      1150x800 to Ø160, height 80, 2 mm metal
+      2 pieces for a 9000x9000 sheet
+        piece-1.svg  618.8x873.2, 24 bends, from A (front) to B (back, lap)
+        piece-2.svg  618.8x873.2, 24 bends, from B (back) to A (front, lap)
+        view.svg     the finished adapter
+      note: no sheet would allow fewer pieces, since one would overlap itself
+
+      """
+    narrow = run_command("{command} --lap 6").stdout
+    expect narrow.contains("\n1 piece for") and not narrow.contains("note")
+
+    // A larger sheet would make these four into two.
+    small = run_command("{command} --sheet 800x600").stdout
+    expect small.contains("\n4 pieces for") and not small.contains("note")
   })
 }

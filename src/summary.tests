@@ -1,7 +1,10 @@
-import ./measures { Rectangle }
+import ./measures { Offset, Rectangle }
+import ./pattern { Pattern }
 import ./printout { between }
 import ./samples { Dials, plain_job }
+import ./seams { Joint, Plan }
 import ./split { split }
+import ./surface { Surface }
 
 fn notes_for(job: Job) -> List<Text> { notes(job, split(job)) }
 
@@ -55,4 +58,89 @@ test "any job's pieces fit the sizes that are printed for them" (dials: Dials) {
   expect split(Job { ..job, sheet }).size <= pieces.size
   expect pieces.any(piece => piece.placement.size.x.is_near(sheet.width, 0.101))
   expect pieces.any(piece => piece.placement.size.y.is_near(sheet.depth, 0.101))
+}
+
+// Returns the plans that a worker could cut from the largest sheet, by trying each.
+fn plans_for_any_sheet(job: Job) -> List<Plan> {
+  surface = Surface(job)
+  sheet = Rectangle { width: 100_000.0, depth: 100_000.0 }
+  plans = Joint.all.flat_map(left => Joint.all.flat_map(back => Joint.all.flat_map(right => {
+    Joint.all.map(front => Plan { front, right, back, left })
+  })))
+
+  plans.filter(plan => {
+    plan.piece_count() is 1 | 2 | 4
+      and plan.spans().all(span => Piece.on_sheet(Pattern(job, surface, span), sheet) is not none)
+  })
+}
+
+fn check_notes_on_sheets(job: Job) {
+  possible = plans_for_any_sheet(job)
+  seams: List<Side?> = [none, :front, :right, :back, :left]
+  for seam in seams {
+    pieces = split(job, seam) catch _ { return }
+    var wanted = List<Text>()
+    if pieces.size > 1 and not possible.any(plan => plan.piece_count() < pieces.size) {
+      wanted.push("note: no sheet would allow fewer pieces, since one would overlap itself")
+    }
+
+    if seam is some(side) and pieces.all(piece => piece.pattern.span.start.side != side) {
+      would_help = possible.any(plan => plan.piece_count() == pieces.size and plan.is_cut(side))
+      reason = if would_help {
+        "it can't be made in {pieces.size.with_noun("piece", "pieces")} for this sheet"
+      } else {
+        "a piece would overlap itself"
+      }
+
+      wanted.push("note: no seam is on the {side.name}, since with one there {reason}")
+    }
+
+    expect summary(job, pieces, seam)[3 + pieces.size..] == wanted + notes(job, pieces)
+  }
+}
+
+// A low adapter with its round opening over the rectangle is nearly a flat ring, so its ends often
+// run into each other.
+test "the summary says that no sheet would help just when none would" (dials: Dials) {
+  low = Dials { ..dials, right: dials.right / 4, back: dials.back / 4, height: 0, tilt: 0 }
+  job = Job {
+    ..low.job() else return,
+    rect: Rectangle { width: 500.0 + F64(dials.width), depth: 500.0 + F64(dials.depth) },
+    round: 160.0,
+    height: 10.0 + F64(dials.height) / 2.0,
+    tolerance: 9.0,
+  }
+
+  check_notes_on_sheets(job)
+}
+
+test "the notes on fewer pieces, the seam and a collar come in that order" {
+  job = Job {
+    ..plain_job(),
+    rect: Rectangle { width: 200.0, depth: 100.0 },
+    round: 1200.0,
+    height: 50.0,
+    offset: Offset { right: 100.0, back: -300.0 },
+    sheet: Rectangle { width: 9000.0, depth: 9000.0 },
+    rect_collar: 60.0,
+  }
+
+  expect summary(job, split(job, :front), :front).count(line => line.starts_with("note: ")) == 3
+  check_notes_on_sheets(job)
+}
+
+// Its tabs are so crowded that every half has an overlap.
+test "four pieces get the note too, if no sheet would make them two" {
+  job = Job {
+    ..plain_job(),
+    rect: Rectangle { width: 521.0, depth: 649.0 },
+    round: 24.0,
+    height: 110.0,
+    offset: Offset { right: 1.0, back: 2.0 },
+    round_collar: 13.0,
+  }
+
+  lines = summary(job, split(job))
+  expect lines[1].starts_with("4 pieces") and lines[7].starts_with("note: no sheet would allow")
+  check_notes_on_sheets(job)
 }

@@ -1,10 +1,10 @@
 # Notes
 
 ## Open questions about the spec
-- Should `--seam` be allowed to cost more pieces? On a 1000x800 sheet, README.md's adapter fits in one
-  piece, but not with its seam on the left. The ticket doesn't lift rule 3, so `--seam left` makes the
-  usual one piece there, and the summary says that the seam isn't on the left. It could instead make
-  two pieces, or refuse the job.
+- Should the tabs' figures, as well as their lines, be within the tolerance of the round opening? The
+  lines are, and each piece's figures add up to its lines' total, rounded. So the figures can miss by
+  half a last digit more for each piece: 650x550 to Ø800 has 2515.9 for a circumference of 2516.42,
+  with a tolerance of 0.5. Closing that gap would move lines.
 
 ## Rules that must always hold
 1. Every line on my pattern is as long as it is on the finished piece, within the tolerance. So is
@@ -26,6 +26,7 @@
 14. Wherever the seam goes, the pattern folds into the same adapter.
 15. Stepping off a piece's tabs by their figures never leaves me more than half a last digit from the
     true total.
+16. The summary says that no sheet would help just when that's true.
 
 ## Other rules
 - Seams run up the middles of the flat sides, so that a lap lies flat. "Fewer pieces won't fit" is
@@ -46,7 +47,12 @@
 - Among plans with the fewest pieces, even halves come before a quarter and three quarters, then the
   shortest seams, and then one lap on each piece.
 - `--seam` takes the first of those plans that has a seam on that side. If none of them has, the files
-  are as they are without it, and the summary has a note that says so (rule 3).
+  are as they are without it, and the summary has a note that says so. It never costs more pieces
+  (rule 3).
+- The seam's note blames an overlap if every plan with that many pieces and a seam on that side has one.
+  Otherwise it blames the sheet.
+- Two or four pieces get a note, before any other, if every plan with fewer has an overlap. Plans of
+  three pieces don't count, since they're never made.
 - `--seam` takes just `front`, `right`, `back` or `left`, in lower case. It isn't in the job's
   description.
 - A job that's refused without `--seam` is refused in the same words with it. That includes one with

@@ -48,11 +48,26 @@ if that makes them uneven. Four pieces have a seam on every side anyway. Letters
 from the front, so your seam needn't be A.
 
 **The option never adds pieces.** If a seam on your side would take more, you get the usual pattern
-and a note. A larger sheet usually helps. With `--sheet 1000x800 --seam left`, the job above ends with:
+and a note. If it names the sheet, a larger one would help. With `--sheet 1000x800 --seam left`, the job
+above ends with:
 
     note: no seam is on the left, since with one there it can't be made in 1 piece for this sheet
 
 A job that's refused without `--seam` is refused in the same words with it, even for too many tiles.
+
+## When a piece would overlap itself
+Laid flat, a low adapter is nearly a whole ring, so its ends can run into each other. So can deep tabs
+around a small opening. **No sheet cures that.** If it costs you pieces, or the seam that you asked for,
+the summary says so:
+
+    note: no sheet would allow fewer pieces, since one would overlap itself
+    note: no seam is on the front, since with one there a piece would overlap itself
+
+These options can cure an overlap:
+- a narrower `--lap`. 1150x800 to Ø160, 80 high in 2 mm metal, takes two pieces, but one with `--lap 6`;
+- a shallower `--round-collar` or `--rect-collar`, or 0 for none;
+- now and then a finer `--tolerance`, which makes narrower tabs;
+- more `--height`, if you have the room.
 
 ## Reading a pattern
 The drawing shows the **inside** of the adapter. Print it at 100%, and check the 100 mm bar.
@@ -104,6 +119,8 @@ those choices, and how it reports them in the summary or in a refusal, is only t
   there anyway, you get the usual plan. The option never changes whether a job is refused for its sheet
   or for an overlap.
 - A job is refused for an overlap only if every plan has one, so that no sheet would help.
+- The program finds rightly whether every plan with fewer pieces has an overlap, and whether every plan
+  with as many and a seam on your side has. That the summary's notes follow from those is only tested.
 - The search for an overlap misses no two edges that cross. Telling whether two edges cross is only
   tested, and edges that just touch don't count.
 - Each bend and collar fold has a number of its own, in order. Dividing the table into columns and

@@ -140,6 +140,30 @@ spec fn always_overlaps(job: Job, surface: Surface) -> Bool {
   }
 }
 
+// Returns whether every way to make fewer than `count` pieces has an overlap, on any sheet.
+pub fn overlaps_in_fewer(job: Job, count: Int) -> Bool {
+  claim result == every plan: Plan {
+    if is_allowed(plan) and plan.piece_count() < count { overlaps(job, Surface(job), plan) }
+  }
+
+  surface = Surface(job)
+  all_plans().all(plan => plan.piece_count() >= count or size_needed(job, surface, plan) is none)
+}
+
+// Returns whether every way to make `count` pieces with a seam on this side has an overlap.
+pub fn overlaps_with_seam(job: Job, count: Int, side: Side) -> Bool {
+  claim result == every plan: Plan {
+    if is_allowed(plan) and plan.piece_count() == count and plan.is_cut(side) {
+      overlaps(job, Surface(job), plan)
+    }
+  }
+
+  surface = Surface(job)
+  all_plans().all(plan => {
+    plan.piece_count() != count or not plan.is_cut(side) or size_needed(job, surface, plan) is none
+  })
+}
+
 fn misfit(job: Job, surface: Surface) -> Misfit {
   claim (result is :overlaps_itself) == always_overlaps(job, surface)
 

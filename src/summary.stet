@@ -7,6 +7,7 @@ import ./output { piece_file, tiles_file, view_file }
 import ./seams { SeamEdge }
 import ./piece { Piece }
 import ./sheet { rounded_up }
+import ./split { overlaps_in_fewer, overlaps_with_seam }
 import ./tiling { Tiling }
 
 pub fn summary(
@@ -32,10 +33,18 @@ pub fn summary(
     lines.push("  {tiles_file}   {count} on {tiles.paper} paper, {tiles.orientation.name}")
   }
 
+  if pieces.size > 1 and overlaps_in_fewer(job, pieces.size) {
+    lines.push("note: no sheet would allow fewer pieces, since one would overlap itself")
+  }
+
   if seam is some(side) and not pieces.any(piece => piece.pattern.span.start.side == side) {
-    lines.push(
-      "note: no seam is on the {side.name}, since with one there it can't be made in {piece_count} for this sheet"
-    )
+    reason = if overlaps_with_seam(job, pieces.size, side) {
+      "a piece would overlap itself"
+    } else {
+      "it can't be made in {piece_count} for this sheet"
+    }
+
+    lines.push("note: no seam is on the {side.name}, since with one there {reason}")
   }
 
   lines + notes(job, pieces)

@@ -782,3 +782,39 @@ test "the summary says when no sheet would allow fewer pieces" with scenarios {
     expect small.contains("\n4 pieces for") and not small.contains("note")
   })
 }
+
+test "two pieces get a lap each, even if it only fits at their from ends" with scenarios {
+  command = "out --rect 400x300 --round 200 --height 300 --offset -50,-150 --thickness 0.8"
+  with_tool(() => {
+    result = run_command("{command} --sheet 640x500 {each("", "--seam back")}")
+    expect result.exit_code == 0
+    expect result.stdout == """
+      400x300 to Ø200, height 300, offset -50,-150, 0.8 mm metal
+      2 pieces for a 640x500 sheet
+        piece-1.svg  617.2x456, 26 bends, from A (front, lap) to B (back)
+        piece-2.svg  635.7x442.5, 26 bends, from B (back, lap) to A (front)
+        view.svg     the finished adapter
+
+      """
+    expect saved_drawings().map(drawing => drawing.count(">LAP<")) == [1, 1]
+  })
+}
+
+test "four pieces get a lap each, even if it only fits at their from ends" with scenarios {
+  command = "out --rect 600x400 --round 200 --height 200 --offset -50,-150 --thickness 0.8"
+  with_tool(() => {
+    result = run_command("{command} --sheet 500x400")
+    expect result.exit_code == 0
+    expect result.stdout == """
+      600x400 to Ø200, height 200, offset -50,-150, 0.8 mm metal
+      4 pieces for a 500x400 sheet
+        piece-1.svg  483.1x337.7, 13 bends, from A (front, lap) to B (right)
+        piece-2.svg  475.8x395.2, 13 bends, from B (right, lap) to C (back)
+        piece-3.svg  459.5x363.3, 13 bends, from C (back, lap) to D (left)
+        piece-4.svg  480.3x281.5, 13 bends, from D (left, lap) to A (front)
+        view.svg     the finished adapter
+
+      """
+    expect saved_drawings().map(drawing => drawing.count(">LAP<")) == [1, 1, 1, 1]
+  })
+}

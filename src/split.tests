@@ -104,6 +104,10 @@ test "two pieces have a seam on the side that's asked for, and are still counted
   expect seam_sides(split(job, each(Side.right, Side.left))) == [:right, :left]
 }
 
+fn has_a_lap_each(spans: [Span]) -> Bool {
+  spans.all(span => [span.start, span.end].count(edge => edge.has_lap) == 1)
+}
+
 // This tries every plan, and ranks those that fit as NOTES.md does.
 fn best_plan(job: Job, side: Side) -> Plan? {
   surface = Surface(job)
@@ -114,7 +118,14 @@ fn best_plan(job: Job, side: Side) -> Plan? {
     is_uneven = seams is [one, other] and other != one.opposite()
     length = seams.sum(seam => surface.seam_length(seam)).round()
     laps_on_starts = seams.count(seam => plan.joint(seam) is :lap_on_start)
-    (seams.size, not seams.has(side), is_uneven, length, laps_on_starts)
+    (
+      seams.size,
+      not seams.has(side),
+      is_uneven,
+      length,
+      not has_a_lap_each(plan.spans()),
+      laps_on_starts,
+    )
   })
 }
 
@@ -134,4 +145,27 @@ test "the side that's asked for ranks below the number of pieces, and above all 
   if seam_sides(usual).has(side) or not best.is_cut(side) {
     expect spans_of(pieces) == spans_of(usual)
   }
+}
+
+// The sheet only just holds a plan with a lap on each piece, so that the other end often doesn't
+// fit.
+test "each piece gets one lap whenever that fits, and at its to end if it can" (
+  dials: Dials,
+  is_cut: [Bool; 4],
+  seam: Side?,
+) {
+  roomy = Job { ..dials.job() else return, tolerance: 9.0 }
+  known = with_laps(Side.all.filter(side => is_cut[Int(side)]), each(:lap_on_start, :lap_on_end))
+  size = size_needed(roomy, Surface(roomy), known) else return
+  job = Job { ..roomy, sheet: Rectangle { width: size.x + 0.1, depth: size.y + 0.1 } }
+  pieces = split(job, seam)
+  plans = [Joint.lap_on_end, :lap_on_start].map(joint => with_laps(seam_sides(pieces), joint))
+  if plans.first_where(plan => can_cut(job, Surface(job), plan)) is some(plan) {
+    expect spans_of(pieces) == plan.spans()
+  }
+}
+
+fn with_laps(sides: [Side], joint: Joint) -> Plan {
+  joints = Side.all.map(side => if sides.has(side) { joint } else { Joint.uncut })
+  Plan { front: joints[0], right: joints[1], back: joints[2], left: joints[3] }
 }

@@ -45,7 +45,7 @@
 - The round opening is a polygon inside the true circle, with at least 24 edges. The tolerance limits
   how much shorter its whole perimeter is.
 - Among plans with the fewest pieces, even halves come before a quarter and three quarters, then the
-  shortest seams, and then one lap on each piece.
+  shortest seams, then one lap on each piece, whichever end it's on, and then the most laps at "to" ends.
 - `--seam` takes the first of those plans that has a seam on that side. If none of them has, the files
   are as they are without it, and the summary has a note that says so. It never costs more pieces
   (rule 3).

@@ -139,8 +139,8 @@ those choices, and how it reports them in the summary or in a refusal, is only t
 - No drawing is written until the folder is locked, and the earlier drawings and tiles are removed. That
   the lock is held until the end is only tested.
 
-Which plan is preferred among those with the fewest pieces isn't proved. A piece sometimes gets two
-laps where one on each would fit (see REVIEWS.md).
+Which plan is preferred among those with the fewest pieces is only tested. So is the rule that each
+piece gets one lap, if that fits with the same seams.
 
 **Checked on every run,** before anything is written as SVG
 - Every edge and diagonal of every triangle, collar and lap is as long on the flat as on the

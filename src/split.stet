@@ -206,7 +206,8 @@ fn fewest_pieces(plans: [Plan], works: pure fn(Plan) -> Bool) -> Plan? {
     else plans.first_where(plan => plan.piece_count() == 4 and works(plan))
 }
 
-// Even halves come first, then short seams, and then one lap on each piece.
+// Even halves come first, then short seams, then one lap on each piece, and then laps at the
+// pieces' ends.
 fn plans_by_preference(surface: Surface) -> List<Plan> {
   claim every plan: Plan { result.has(plan) }
 
@@ -214,7 +215,8 @@ fn plans_by_preference(surface: Surface) -> List<Plan> {
     spans = plan.spans()
     is_uneven = spans.any(span => span.quarter_count() == 3)
     seam_length = spans.sum(span => surface.seam_length(span.start.side)).round()
-    (is_uneven, seam_length, spans.count(span => span.start.has_lap))
+    has_two_laps = spans.any(span => span.start.has_lap and span.end.has_lap)
+    (is_uneven, seam_length, has_two_laps, spans.count(span => span.start.has_lap))
   })
 }
 

@@ -818,3 +818,23 @@ test "four pieces get a lap each, even if it only fits at their from ends" with 
     expect saved_drawings().map(drawing => drawing.count(">LAP<")) == [1, 1, 1, 1]
   })
 }
+
+const roomy = "--rect 400x300 --round 250 --height 300 --thickness 0.8 --sheet 3000x1500"
+
+test "a folder that ends in /. is made, and gets the drawings" with scenarios {
+  with_tool(() => {
+    result = run_command("out/. {roomy}")
+    expect result.exit_code == 0
+    expect result.stdout == """
+      400x300 to Ø250, height 300, 0.8 mm metal
+      1 piece for a 3000x1500 sheet
+        piece-1.svg  1202.3x515.1, 56 bends, from A (front) to A (front, lap)
+        view.svg     the finished adapter
+
+      """
+    expect all_in_folder() == ["out/piece-1.svg", "out/view.svg"]
+    files = saved_files_and_tiles()
+    expect run_command("out {roomy}") == result
+    expect saved_files_and_tiles() == files
+  })
+}

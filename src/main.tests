@@ -838,3 +838,33 @@ test "a folder that ends in /. is made, and gets the drawings" with scenarios {
     expect saved_files_and_tiles() == files
   })
 }
+
+test "a folder gets the drawings however it's spelled" with scenarios {
+  (start, folder) = each(("out", "out/"), ("./out", "out/"), ("a/./b.", "a/b./"), (".", ""))
+  ending = each("", "/", "/.", "/./", "//.", "/./.", "/.//.", "/././.")
+  with_tool(() => {
+    expect run_command("{start}{ending} {roomy} --tolerance 9").exit_code == 0
+    expect read_file("{folder}piece-1.svg") is not none
+      and read_file("{folder}view.svg") is not none
+  })
+}
+
+test "a folder that can't be made is refused in the same words with /. after it" with scenarios {
+  (folder, ending) = (each("taken", "taken/below"), each("/.", "/./."))
+  with_tool(() => {
+    write_file("taken", "keep")
+    refused = run_command("{folder} {roomy}")
+    expect refused.exit_code == 3 and refused.stderr.contains(folder)
+    expect run_command("{folder}{ending} {roomy}") == refused
+  })
+}
+
+test "two jobs take turns in a folder that they spell differently" with scenarios {
+  (first, second) = each(("out/.", "out"), ("out", "out/./."))
+  with_tool(() => {
+    check_concurrent("{first} {roomy} --sheet 1000x500", "{second} {roomy} --round 200")
+
+    // Runs that were refused would pass that too.
+    for folder in [first, second] { expect run_command("{folder} {roomy}").exit_code == 0 }
+  })
+}

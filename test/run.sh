@@ -33,3 +33,12 @@ grep -q 'the sheet is too small' error
 
 expect_failure 2 refused --sheet 100
 expect_failure 3 help --sheet 2000x1000
+
+# A folder may end in /., even if it's missing, a link, absolute, or not named in UTF-8.
+mkdir real
+ln -s real link
+for name in new/deep link "$PWD/absolute" "$(printf 'caf\351')" . jobs/first/..; do
+  duct "$name/." --sheet 2000x1000
+  cmp "$name/piece-1.svg" jobs/first/piece-1.svg
+  rm "$name/piece-1.svg" "$name/view.svg"
+done

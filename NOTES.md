@@ -86,6 +86,7 @@
 - On a flat panel that holds a circle 40 mm across, a seam's letter is at least 10 mm, and the side's
   name at least 3 mm.
 - The summary rounds each piece's size up to 0.1 mm, so the piece fits a sheet of that size.
+- A folder whose path ends in `/.` is treated as the path without that ending, even in messages.
 - A run also removes the hidden, unfinished files that a killed run left in the folder.
 - A refused job leaves the folder as it was. If the sheet is too small, the message names a size
   that's enough, though it may not be the smallest.

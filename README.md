@@ -133,7 +133,8 @@ those choices, and how it reports them in the summary or in a refusal, is only t
   That every two tiles that meet are found to be neighbors is only tested.
 - A job exits with 0 only if each piece's drawing and the view were saved in your folder. Tiles are
   saved just when you give `--paper`, and are made from the same pieces. The paper never changes the
-  split or the other drawings. The files' names are only tested.
+  split or the other drawings. The files' names are only tested, and so is finding a folder whose path
+  ends in `/.`.
 - Nothing is written or removed unless the pieces fit and their tiles are within the limit. That other
   refusals leave the folder alone is only tested.
 - No drawing is written until the folder is locked, and the earlier drawings and tiles are removed. That

@@ -33,7 +33,7 @@ claim before output.save(folder, drawings, view, _) {
     any split(job, seam) returned pieces {
       identical(job, options.job)
         and seam == options.seam
-        and folder == options.folder.path()
+        and folder == folder_path(options.folder)
         and view == draw_view(job, pieces)
         and drawings.size == pieces.size
         and every i, piece in pieces { drawings[i] == draw_piece(job, piece, i + 1, pieces.size) }
@@ -68,6 +68,19 @@ fn report(exit_code: u8, message: Str) -> u8 {
   io.report(exit_code, "duct: {system.unquoted_line(message)}")
 }
 
+// A file's name can't be joined to a path that ends in /., so this leaves that ending off.
+fn folder_path(folder: cli.File) -> Path {
+  claim if not folder.text().ends_with("/.") { result == folder.path() }
+
+  if not folder.text().ends_with("/.") { return folder.path() }
+  var names = folder.setting().split_settings("/")
+  while names is [_, .., last] and last == "." { _ = names.pop() }
+  var path: system.Setting = names[0]
+  for name in names[1..] { path = "{path}/{name}" }
+  if path.is_empty() { path = "{path}/" }  // The root keeps its slash.
+  "{path}"
+}
+
 fn tile(pieces: [Piece], paper: Paper) -> Tiling {
   Tiling.choose(pieces.map(piece => outline_on_page(piece)), paper)
 }
@@ -95,7 +108,7 @@ fn main() -> u8 {
 
   drawings = List.filled_by(pieces.size, i => draw_piece(job, pieces[i], i + 1, pieces.size))
   tiles = tiling.map(chosen => draw_pages(job, pieces, chosen))
-  output.save(options.folder.path(), drawings, draw_view(job, pieces), tiles) catch e {
+  output.save(folder_path(options.folder), drawings, draw_view(job, pieces), tiles) catch e {
     return report(3, "{e}")
   }
 

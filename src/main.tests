@@ -849,6 +849,15 @@ test "a folder gets the drawings however it's spelled" with scenarios {
   })
 }
 
+test "the root may end in /. too" with scenarios {
+  folder = each("/.", "//.", "/./.")
+  with_tool(() => {
+    result = run_command("{folder} {roomy}")
+    expect result.exit_code == 0 and read_file("/view.svg") is not none
+    expect run_command("/ {roomy}") == result
+  })
+}
+
 test "a folder that can't be made is refused in the same words with /. after it" with scenarios {
   (folder, ending) = (each("taken", "taken/below"), each("/.", "/./."))
   with_tool(() => {

@@ -877,3 +877,18 @@ test "two jobs take turns in a folder that they spell differently" with scenario
     for folder in [first, second] { expect run_command("{folder} {roomy}").exit_code == 0 }
   })
 }
+
+test "corners of 90° get six tabs each, however loose the tolerance" with scenarios {
+  with_tool(() => {
+    result = run_command("{plain} --tolerance 3")
+    expect result.exit_code == 0
+    expect result.stdout == """
+      400x300 to Ø250, height 300, 0.8 mm metal
+      1 piece for a 2000x1000 sheet
+        piece-1.svg  1201.2x515.3, 28 bends, from A (front) to A (front, lap)
+        view.svg     the finished adapter
+
+      """
+    expect_table(saved_drawings()[0], (28, 5, 24), [])
+  })
+}

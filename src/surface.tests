@@ -1,3 +1,4 @@
+import ./measures { Heading, Length, Offset, Rectangle }
 import ./samples { Dials, plain_job }
 
 fn Surface.rim(self) -> List<Solid> { @quarters.flat_map(quarter => copy quarter.rim[1..]) }
@@ -39,4 +40,56 @@ test "the surface is convex" (dials: Dials) {
       expect points.all(point => (point - a).dot(inward) > -1e-6)
     }
   }
+}
+
+// Returns how much of the round opening a corner takes, measured from its points.
+fn degrees_of(quarter: Quarter, job: Job) -> F64 {
+  from = quarter.rim[0] - job.center()
+  to = quarter.rim[quarter.rim.size - 1] - job.center()
+  from.cross(to).dot(job.axis()).atan2(from.dot(to)).to_degrees().floor_mod(360.0)
+}
+
+// Returns whether edges of this angle are allowed. Ones that are over a limit by no more than a
+// rounding error are. It reckons what a chord loses as NOTES.md does.
+fn allows_edge(job: Job, degrees: F64) -> Bool {
+  edge = degrees * (1.0 - 1e-9)
+  loss = tau * job.radius() * edge.to_radians().powi(2) / 24.0
+  edge <= 15.0 and loss <= job.tolerance - 0.005
+}
+
+test "each corner takes the fewest edges that are allowed" (dials: Dials) {
+  job = Dials { ..dials, tilt: each(dials.tilt, 0) }.job() else return
+  for quarter in Surface(job).quarters {
+    (degrees, edges) = (degrees_of(quarter, job), quarter.rim.size - 1)
+    expect allows_edge(job, degrees / F64(edges))
+    expect edges == 1 or not allows_edge(job, degrees / F64(edges - 1))
+  }
+}
+
+test "an upright adapter's corners take six edges each at a loose tolerance" (
+  rect: Rectangle,
+  round: Length,
+  height: Length,
+  offset: Offset,
+  toward: Heading,
+) {
+  job = Job {
+    ..plain_job(),
+    rect,
+    round,
+    height,
+    offset,
+    toward,
+    thickness: 0.01,
+    tolerance: 1000.0,
+  }
+
+  expect Surface(job).quarters.map(quarter => quarter.rim.size - 1) == [6, 6, 6, 6]
+}
+
+// The front and the back are then upright, and touch the round opening where its hinge does.
+test "so do a tilted one's, if its round opening is as deep as the rectangle" (dials: Dials) {
+  given = Dials { ..dials, back: 0, toward: 0 }.job() else return
+  job = Job { ..given, rect: Rectangle { ..given.rect, depth: given.round }, tolerance: 100.0 }
+  expect Surface(job).quarters.map(quarter => quarter.rim.size - 1) == [6, 6, 6, 6]
 }

@@ -168,6 +168,7 @@ piece gets one lap, if that fits with the same seams.
   rounded, so generated jobs are held to 1 mm, whatever their tolerance.
 - On a few jobs, labels with room are whole, and a number alone is no smaller than the label would be
   without it. A small tab that isn't bent can be an exception (see NOTES.md).
+- Each corner has the fewest edges that the tolerance and the limit of 15° allow.
 - The page is full size, its bar is 100 mm long, and its key matches its lines.
 - The tiles make the whole pattern. src/page_inspection.tests reads tiles.html back, and compares it
   with the pieces' SVGs, for a few jobs and for generated jobs and papers. It checks that:

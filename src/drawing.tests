@@ -220,11 +220,14 @@ test "each bend's label is beside it on a low adapter with a far offset" {
 }
 
 test "the labels of tapered tabs stay on the metal" {
-  [(_, drawing)] =
-    drawings(Job { ..plain_job(), round: 50.0, height: 120.0 }) else panic("expected one piece")
-  printout = Printout.read(drawing)
-  for label in printout.labels {
-    expect label.corners().all(corner => is_inside(corner, printout.outline))
+  (tolerance, count) = each((0.45, 1), (0.5, 2))
+  all = drawings(Job { ..plain_job(), round: 50.0, height: 120.0, tolerance })
+  expect all.size == count
+  for (_, drawing) in all {
+    printout = Printout.read(drawing)
+    for label in printout.labels {
+      expect label.corners().all(corner => is_inside(corner, printout.outline))
+    }
   }
 }
 

@@ -133,11 +133,11 @@ test "the notes on fewer pieces, the seam and a collar come in that order" {
 test "four pieces get the note too, if no sheet would make them two" {
   job = Job {
     ..plain_job(),
-    rect: Rectangle { width: 521.0, depth: 649.0 },
-    round: 24.0,
+    rect: Rectangle { width: 1050.0, depth: 850.0 },
+    round: 80.0,
     height: 110.0,
-    offset: Offset { right: 1.0, back: 2.0 },
-    round_collar: 13.0,
+    offset: Offset { right: 70.0, back: 80.0 },
+    round_collar: 41.0,
   }
 
   lines = summary(job, split(job))

@@ -13,6 +13,9 @@ const max_step = tau / 24.0
 // The part of the tolerance that's kept for rounding the drawing's coordinates.
 const rounding_allowance = 0.005
 
+// The share of a corner's angle that may be an error of arithmetic. It mustn't cost another edge.
+const sweep_error = 1e-9
+
 // The surface from the middle of one side to the middle of the next.
 pub data Quarter {
   start: Solid,
@@ -31,7 +34,8 @@ pub fn Surface.new(job: Job) -> Surface {
     from = circle.apex_angle(job, side)
     to = circle.apex_angle(job, side.next())
     sweep = (to - from).floor_mod(tau)
-    steps = (sweep / step_limit(job)).ceil().to_int() else panic("the sweep is finite")
+    steps = (sweep * (1.0 - sweep_error) / step_limit(job)).ceil().to_int()
+      else panic("the sweep is finite")
     Quarter {
       start: job.middle(side),
       corner: job.corner(side),

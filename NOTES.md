@@ -45,8 +45,8 @@
 - The round opening is a polygon inside the true circle, with at least 24 edges. The tolerance limits
   how much shorter its whole perimeter is.
 - Each corner takes the fewest equal edges that the tolerance and a limit of 15° for an edge allow, so one
-  of exactly 90° takes six at a loose tolerance. An edge of a radians is reckoned to lose a²/24 of its
-  arc, and 0.005 mm of the tolerance is kept for rounding the drawing.
+  of exactly 90° takes six at a loose tolerance. An edge that takes θ radians is reckoned to lose θ²/24
+  of its arc, and 0.005 mm of the tolerance is kept for rounding the drawing.
 - Among plans with the fewest pieces, even halves come before a quarter and three quarters, then the
   shortest seams, then one lap on each piece, whichever end it's on, and then the most laps at "to" ends.
 - `--seam` takes the first of those plans that has a seam on that side. If none of them has, the files

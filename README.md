@@ -119,8 +119,9 @@ those choices, and how it reports them in the summary or in a refusal, is only t
   there anyway, you get the usual plan. The option never changes whether a job is refused for its sheet
   or for an overlap.
 - A job is refused for an overlap only if every plan has one, so that no sheet would help.
-- The program finds rightly whether every plan with fewer pieces has an overlap, and whether every plan
-  with as many and a seam on your side has. That the summary's notes follow from those is only tested.
+- An overlap is found to rule out fewer pieces just when every plan with fewer (one or two) has one. It's
+  found to rule out your seam just when every plan with as many pieces and a seam there has one. Turning
+  those findings into the summary's notes is only tested.
 - The search for an overlap misses no two edges that cross. Telling whether two edges cross is only
   tested, and edges that just touch don't count.
 - Each bend and collar fold has a number of its own, in order. Dividing the table into columns and

@@ -19,6 +19,14 @@ cat out/piece-*.svg | awk -F '"' '
     if (error < -0.01 || error > 0.01) { print "the round opening is off by " error " mm"; exit 1 }
   }'
 
+# So do the tabs' figures, within half a last digit more for each of the four pieces.
+cat out/piece-*.svg | awk -F ' · ' '
+  /^<text x=.*>T[0-9]*: / { total += $2 }
+  END {
+    error = total - 100001 * atan2(0, -1)
+    if (error < -0.03 || error > 0.03) { print "the figures are off by " error " mm"; exit 1 }
+  }'
+
 # Each piece's table has an entry for every line but its lap's, and they're all on the page.
 for piece in out/piece-*.svg; do
   awk -F '"' '
@@ -59,3 +67,9 @@ cmp error seam_error
 "$PROGRAM" out --rect 27000x27000 --round 27000 --height 8000 --thickness 1 \
   --sheet 100000x100000 --tolerance 0.01 --paper 2000x2000 --seam left > summary
 grep -q 'from A (left) to A (left, lap)' summary
+
+# To say that no sheet would help, every plan with fewer pieces or with that seam has to be tried.
+"$PROGRAM" out --rect 20000x10000 --round 80000 --height 1000 --offset 10000,-20000 --thickness 1 \
+  --sheet 100000x100000 --tolerance 0.01 --round-collar 6000 --rect-collar 6000 --seam front > summary
+grep -q '^note: no sheet would allow fewer pieces' summary
+grep -q '^note: no seam is on the front, since with one there a piece would overlap' summary

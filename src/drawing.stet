@@ -2,17 +2,17 @@
 import markup
 import ./bend_table { BendTable }
 import ./faces { Bend, Face }
-import ./folds { Fold, marked_degrees, marked_step, number_folds }
+import ./folds { Fold, marked_degrees, number_folds }
 import ./geometry { Flat, short }
 import ./job { Job }
 import ./measures { Side }
+import ./page_points { corners_on_page, ends_on_page, margin, outline_on_page }
 import ./pattern { Flap }
 import ./polygon { Bounds }
 import ./seams { Letter }
 import ./piece { Piece }
 import ./svg
 
-const margin = 10.0
 const footer_width = 220.0
 const footer_height = 36.0
 const min_whole_label_size = 2.5
@@ -21,10 +21,11 @@ const max_letter_size = 30.0
 
 pub fn draw_piece(job: Job, piece: Piece, number: Int, count: Int) -> Html {
   name = piece_name(number, count)
-  layers = Layers(job, piece, name)
+  folds = number_folds(piece, job.tolerance)
+  layers = Layers(piece, folds, name)
   size = piece.placement.size
   inner_width = max(size.x, footer_width)
-  bends = BendTable(table_entries(job, piece), inner_width)
+  bends = BendTable(folds.map(fold => fold.entry()), inner_width)
   footer_top = size.y + 2.0 * margin
   table_top = footer_top + footer_height
   width = svg.number(inner_width + 2.0 * margin)
@@ -43,47 +44,8 @@ pub fn draw_piece(job: Job, piece: Piece, number: Int, count: Int) -> Html {
 
 pub fn piece_name(number: Int, count: Int) -> Text { "piece {number} of {count}" }
 
-// A worker steps off the tabs one after another, so their lengths keep a running total.
-pub fn table_entries(job: Job, piece: Piece) -> List<Text> {
-  var entries = List<Text>(), stepped = 0.0
-  for fold in number_folds(piece.pattern) {
-    if fold.series is :round_collar {
-      entries.push(entry_text(piece, fold, job.tolerance, stepped))
-      stepped += length_on_page(piece, fold.bend)
-    } else {
-      entries.push(entry_text(piece, fold, job.tolerance))
-    }
-  }
-
-  entries
-}
-
-pub fn outline_on_page(piece: Piece) -> List<Flat> {
-  piece.pattern.outline.map(point => on_page(piece, point))
-}
-
-// The page's y runs down, so it's reversed here. Otherwise the pattern would be a mirror image.
-fn on_page(piece: Piece, point: Flat) -> Flat {
-  placed = piece.placement.apply(point)
-  Flat { x: margin + placed.x, y: margin + piece.placement.size.y - placed.y }
-}
-
-fn ends_on_page(piece: Piece, bend: Bend) -> (Flat, Flat) {
-  (on_page(piece, bend.from.flat), on_page(piece, bend.to.flat))
-}
-
-fn length_on_page(piece: Piece, bend: Bend) -> F64 {
-  (from, to) = ends_on_page(piece, bend)
-  (to - from).length()
-}
-
-fn corners_on_page(piece: Piece, face: Face) -> List<Flat> {
-  face.points.map(point => on_page(piece, point.flat))
-}
-
 // The lines and labels within a piece's outline.
 pub type Layers {
-  tolerance: F64,
   up: List<Line> = [],
   down: List<Line> = [],
   marks: List<Line> = [],
@@ -95,9 +57,9 @@ pub type Layers {
 type Line { from: Flat, to: Flat }
 type Label { text: Text, center: Flat, size: F64, along: Flat = Flat { x: 1.0, y: 0.0 } }
 
-pub fn Layers.new(job: Job, piece: Piece, name: Str) -> Layers {
-  var layers = Layers { tolerance: job.tolerance }
-  for fold in number_folds(piece.pattern) {
+pub fn Layers.new(piece: Piece, folds: [Fold], name: Str) -> Layers {
+  var layers = Layers {}
+  for fold in folds {
     match fold.place {
       :between(first, second) => layers.add_body_bend(piece, fold, first, second)
       :flap(flap) => layers.add_collar_label(piece, fold, flap)
@@ -140,7 +102,6 @@ pub fn Layers.draw_part(self, outline: [Flat], window: Bounds, id_prefix: Str) -
   })
 
   shown = Layers {
-    tolerance: @tolerance,
     up: lines_in(window, @up),
     down: lines_in(window, @down),
     marks: lines_in(window, @marks),
@@ -175,19 +136,6 @@ fn draw_labels(labels: [Label]) -> List<Html> {
   labels.map(label => svg.label(label.text, label.center, label.size, label.along))
 }
 
-fn angle_text(degrees: F64) -> Text {
-  if degrees > 0.0 { "UP {degrees}°" } else if degrees < 0.0 { "DOWN {-degrees}°" } else { "0°" }
-}
-
-fn number_and_angle(fold: Fold) -> Text { "{fold.name()}: {angle_text(fold.degrees)}" }
-
-// `stepped` is the true total of the lines that are stepped off before this one.
-fn entry_text(piece: Piece, fold: Fold, tolerance: F64, stepped: F64 = 0.0) -> Text {
-  places = if tolerance < 0.1 { 2 } else { 1 }
-  length = marked_step(stepped, stepped + length_on_page(piece, fold.bend), places)
-  "{number_and_angle(fold)} · {length}"
-}
-
 fn Layers.add_line(edit self, degrees: F64, from: Flat, to: Flat) {
   edit layer = if degrees > 0.0 { @up } else if degrees < 0.0 { @down } else { @marks }
   layer.push(Line { from, to })
@@ -220,7 +168,7 @@ fn Layers.add_body_bend(edit self, piece: Piece, fold: Fold, first: Face, second
   along = (to - from) / length
   room = Room.beside(piece, fold.bend, first)
   width = min(room.width, Room.beside(piece, fold.bend, second).width)
-  whole = entry_text(piece, fold, @tolerance)
+  whole = fold.entry()
   has_room = body_label_size(whole, width, length) >= min_whole_label_size
   text = if has_room { whole } else { fold.name() }
   size = body_label_size(text, width, length)
@@ -241,8 +189,8 @@ fn body_label_size(text: Str, width: F64, length: F64) -> F64 {
 
 fn Layers.add_collar_label(edit self, piece: Piece, fold: Fold, flap: Flap) {
   whole = match fold.series {
-    :round_collar => number_and_angle(fold)
-    else => entry_text(piece, fold, @tolerance)
+    :round_collar => fold.name_and_angle()
+    else => fold.entry()
   }
 
   spot = Spot.on(piece, flap)
@@ -258,7 +206,7 @@ fn Layers.add_collar_label(edit self, piece: Piece, fold: Fold, flap: Flap) {
 
 fn Layers.add_flap(edit self, piece: Piece, flap: Flap) {
   (from, to) = ends_on_page(piece, flap.bend)
-  @add_line(marked_degrees(flap.bend), from, to)
+  @add_line(marked_degrees(flap.bend, turned: 0.0), from, to)
   if flap.face.kind is :lap {
     spot = Spot.on(piece, flap)
     size = spot.largest_size("LAP")
@@ -298,7 +246,7 @@ fn Spot.largest_size(self, text: Str, spare_width: F64 = 0.1) -> F64 {
 // A number alone is no smaller than the bare angle would be. It can be the longer of the two, as
 // T100 is beside 0°, and then it uses up its spare width, but still stays on the flap.
 fn Spot.number_size(self, fold: Fold) -> F64 {
-  wanted = max(@largest_size(fold.name()), @largest_size(angle_text(fold.degrees)))
+  wanted = max(@largest_size(fold.name()), @largest_size(fold.angle_text()))
   min(wanted, @largest_size(fold.name(), spare_width: 0.01))
 }
 

@@ -2,10 +2,11 @@
 import cli
 import io
 import system
-import ./drawing { draw_piece, outline_on_page }
+import ./drawing { draw_piece }
 import ./job { Job }
 import ./measures { Side }
 import ./output
+import ./page_points { outline_on_page }
 import ./pages { draw_pages }
 import ./paper { Paper }
 import ./piece { Piece }

@@ -1,9 +1,11 @@
 // Puts the pages for office paper into one file, for a browser to print.
 import markup
-import ./drawing { Layers, outline_on_page, piece_name, table_entries }
+import ./drawing { Layers, piece_name }
+import ./folds { number_folds }
 import ./geometry { Flat }
 import ./guide { draw_guide }
 import ./job { Job }
+import ./page_points { outline_on_page }
 import ./piece { Piece }
 import ./polygon { farthest_pair }
 import ./svg
@@ -16,16 +18,17 @@ pub fn draw_pages(job: Job, pieces: [Piece], tiling: Tiling) -> Html {
   for i, piece in pieces {
     name = piece_name(i + 1, pieces.size)
     outline = outline_on_page(piece)
+    folds = number_folds(piece, job.tolerance)
     tiled = TiledPiece {
       description: job.description(),
       number: i + 1,
       outline,
-      layers: Layers(job, piece, name),
+      layers: Layers(piece, folds, name),
       grid: tiling.grids[i],
       farthest: farthest_pair(outline),
     }
 
-    for part in draw_guide(tiled, name, table_entries(job, piece), size) {
+    for part in draw_guide(tiled, name, folds.map(fold => fold.entry()), size) {
       pages.add(page(size, part))
     }
 

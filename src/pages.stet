@@ -1,10 +1,11 @@
 // Puts the pages for office paper into one file, for a browser to print.
 import markup
-import ./drawing { Layers, piece_name }
+import ./drawing { piece_name }
 import ./folds { number_folds }
 import ./geometry { Flat }
 import ./guide { draw_guide }
 import ./job { Job }
+import ./layers { Layers }
 import ./page_points { outline_on_page }
 import ./piece { Piece }
 import ./polygon { farthest_pair }

@@ -1,8 +1,8 @@
 // Draws one tile: a cell of a piece at full size, in the middle of a page.
 import markup
-import ./drawing { Layers }
 import ./geometry { Flat }
 import ./grid { Cell, Edge, Grid }
+import ./layers { Layers }
 import ./svg
 import ./tiling { cell_margin }
 

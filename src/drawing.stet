@@ -6,6 +6,7 @@ import ./folds { number_folds }
 import ./geometry { Flat }
 import ./job { Job }
 import ./layers { Layers }
+import ./line_kind { LineKind }
 import ./page_points { margin, outline_on_page }
 import ./piece { Piece }
 import ./svg
@@ -45,11 +46,18 @@ fn footer(job: Job, name: Str, top: F64) -> Html {
     <g id="footer" transform="translate({margin} {svg.number(top)})" font-size="4">
     <text y="4" font-size="5" font-weight="bold">Inside face of {name}</text>
     <text y="10" font-size="{svg.number(size)}">{description}</text>
-    <path d="M0 15h12" stroke="black" stroke-width="0.5"/><text x="14" y="16.5">cut</text>
-    <path d="M30 15h14" stroke="#1558c0" stroke-dasharray="6 2"/><text x="46" y="16.5">bend up, toward you</text>
-    <path d="M96 15h14" stroke="#c02a1a" stroke-dasharray="4 1 1 1"/><text x="112" y="16.5">bend down</text>
-    <path d="M144 15h12" stroke="#18803a"/><text x="158" y="16.5">mark, don't bend</text>
+    {key_entry(:cut, left: 0, length: 12)}
+    {key_entry(:bend_up, left: 30, length: 14)}
+    {key_entry(:bend_down, left: 96, length: 14)}
+    {key_entry(:mark, left: 144, length: 12)}
     <path d="M0 22v4h100v-4" fill="none" stroke="black"/><text x="104" y="26">100 mm: check this on a print</text>
     </g>
+    """
+}
+
+// Draws a sample of the line, and then its meaning.
+fn key_entry(kind: LineKind, left: Int, length: Int) -> Html {
+  """
+    <path d="M{left} 15h{length}" stroke="{kind.color}" stroke-width="{kind.width}" stroke-dasharray="{kind.dashes}"/><text x="{left + length + 2}" y="16.5">{kind.meaning}</text>
     """
 }

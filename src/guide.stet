@@ -2,6 +2,7 @@
 import markup
 import ./bend_table { BendTable }
 import ./geometry { Flat }
+import ./line_kind { LineKind }
 import ./svg
 import ./tile { TiledPiece, crosses, trim_lines }
 import ./tile_map { draw_map }
@@ -86,33 +87,29 @@ fn key_sample(index: Int) -> (Flat, Flat) {
   (start, start + Flat { x: 14.0, y: 0.0 })
 }
 
+// The pattern's lines come first, and then the marks for joining tiles.
 fn key() -> Html {
-  meanings = [
-    "cut",
-    "bend up, toward you",
-    "bend down",
-    "mark, don't bend",
-    "trim the paper",
-    "match the tiles",
-  ]
+  meanings =
+    LineKind.all.map(kind => copy kind.meaning.text()) + ["trim the paper", "match the tiles"]
   words = List.filled_by(meanings.size, i => {
     svg.text(meanings[i], key_sample(i).1 + Flat { x: 2.0, y: 1.2 }, text_size)
   })
 
-  lines = List.filled_by(4, i => svg.line(key_sample(i).0, key_sample(i).1))
+  (trim, cross) = (key_sample(LineKind.all.size), key_sample(LineKind.all.size + 1))
   """
-    <g class="cut" stroke="black" stroke-width="0.5">
-    {lines[0]}</g>
-    <g class="bend-up" stroke="#1558c0" stroke-dasharray="6 2">
-    {lines[1]}</g>
-    <g class="bend-down" stroke="#c02a1a" stroke-dasharray="4 1 1 1">
-    {lines[2]}</g>
-    <g class="marks" stroke="#18803a">
-    {lines[3]}</g>
-    {trim_lines([key_sample(4)])}
-    {crosses([key_sample(5).0.mix(key_sample(5).1, 0.5)])}
+    {LineKind.all.map(kind => key_line(kind))}{trim_lines([trim])}
+    {crosses([cross.0.mix(cross.1, 0.5)])}
     <g class="key">
     {words}</g>
+    """
+}
+
+fn key_line(kind: LineKind) -> Html {
+  (from, to) = key_sample(Int(kind))
+  """
+    <g class="{kind.id}" stroke="{kind.color}" stroke-width="{kind.width}" stroke-dasharray="{kind.dashes}">
+    {svg.line(from, to)}</g>
+
     """
 }
 

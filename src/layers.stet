@@ -4,6 +4,7 @@ import ./faces { Bend }
 import ./folds { Fold, marked_degrees }
 import ./geometry { Flat }
 import ./labels { Label, flat_labels, fold_label, lap_label }
+import ./line_kind { LineKind }
 import ./page_points { ends_on_page }
 import ./piece { Piece }
 import ./polygon { Bounds }
@@ -50,20 +51,25 @@ fn Layers.add_line(edit self, piece: Piece, bend: Bend, degrees: F64) {
 // Each kind of line is in a group of its own, so that a cutter can be given just the outline.
 pub fn Layers.draw(self, cut: Html, id_prefix: Str) -> Html {
   """
-    <g id="{id_prefix}cut" fill="none" stroke="black" stroke-width="0.5" stroke-linejoin="round">
-    {cut}</g>
-    <g id="{id_prefix}bend-up" stroke="#1558c0" stroke-dasharray="6 2">
-    {draw_lines(@up)}</g>
-    <g id="{id_prefix}bend-down" stroke="#c02a1a" stroke-dasharray="4 1 1 1">
-    {draw_lines(@down)}</g>
-    <g id="{id_prefix}marks" stroke="#18803a">
-    {draw_lines(@marks)}</g>
+    {line_group(:cut, cut, id_prefix)}
+    {line_group(:bend_up, draw_lines(@up), id_prefix)}
+    {line_group(:bend_down, draw_lines(@down), id_prefix)}
+    {line_group(:mark, draw_lines(@marks), id_prefix)}
     <g id="{id_prefix}angles" text-anchor="middle" fill="#333">
     {draw_labels(@angles)}</g>
-    <g id="{id_prefix}letters" text-anchor="middle" font-weight="bold" fill="#18803a">
+    <g id="{id_prefix}letters" text-anchor="middle" font-weight="bold" fill="{LineKind.mark.color}">
     {draw_labels(@letters)}</g>
     <g id="{id_prefix}names" text-anchor="middle" fill="#555">
     {draw_labels(@names)}</g>
+    """
+}
+
+// Only the outline has an inside to leave empty, and corners to join.
+fn line_group(kind: LineKind, lines: Html, id_prefix: Str) -> Html {
+  (fill, join): (Str?, Str?) = if kind is :cut { ("none", "round") } else { (none, none) }
+  """
+    <g id="{id_prefix}{kind.id}" fill="{fill}" stroke="{kind.color}" stroke-width="{kind.width}" stroke-dasharray="{kind.dashes}" stroke-linejoin="{join}">
+    {lines}</g>
     """
 }
 
@@ -103,7 +109,7 @@ fn labels_in(window: Bounds, labels: [Label]) -> List<Label> {
   })
 }
 
-fn draw_lines(lines: [Line]) -> List<Html> { lines.map(line => svg.line(line.from, line.to)) }
+fn draw_lines(lines: [Line]) -> Html { Html.join(lines.map(line => svg.line(line.from, line.to))) }
 
 fn draw_labels(labels: [Label]) -> List<Html> {
   labels.map(label => svg.label(label.text, label.center, label.size, label.along))

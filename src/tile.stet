@@ -22,6 +22,9 @@ const inner_line = 12.9
 const text_size = 3.0
 const name_size = 3.3
 
+// What's only there for joining the tiles has a color that no line of the pattern has.
+pub const tiling_color = "#9a4fb0"
+
 const across = Flat { x: 1.0, y: 0.0 }
 const down = Flat { x: 0.0, y: 1.0 }
 
@@ -114,7 +117,7 @@ fn joints(grid: Grid, cell: Cell) -> Html {
 // These are dotted, as no line of the pattern is.
 pub fn trim_lines(ends: [(Flat, Flat)]) -> Html {
   """
-    <g class="trim" stroke="#9a4fb0" stroke-width="0.6" stroke-linecap="round" stroke-dasharray="0.01 1.5">
+    <g class="trim" stroke="{tiling_color}" stroke-width="0.6" stroke-linecap="round" stroke-dasharray="0.01 1.5">
     {ends.map(((from, to)) => svg.line(from, to))}</g>
     """
 }
@@ -142,7 +145,7 @@ pub fn crosses(centers: [Flat]) -> Html {
 // The small ring says which corner is meant, where several are close together.
 pub fn rings(centers: [Flat], radius: F64) -> Html {
   """
-    <g class="rings" fill="none" stroke="#9a4fb0" stroke-width="0.4">
+    <g class="rings" fill="none" stroke="{tiling_color}" stroke-width="0.4">
     {centers.flat_map(center => [svg.circle(center, radius), svg.circle(center, radius / 4.0)])}</g>
     """
 }

@@ -2,7 +2,7 @@
 import markup
 import ./geometry { Flat }
 import ./svg
-import ./tile { TiledPiece, rings }
+import ./tile { TiledPiece, rings, tiling_color }
 
 const number_size = 2.5
 const number_gap = 0.7
@@ -41,7 +41,7 @@ pub fn draw_map(piece: TiledPiece, top_left: Flat, room: Flat, usual_height: F64
   map: Html = """
     <g class="map-piece" fill="#e4e4e4" stroke="black" stroke-linejoin="round">
     {svg.polygon(piece.outline.map(point => point * scale + shift))}</g>
-    <g class="map-tiles" fill="none" stroke="#9a4fb0" stroke-width="0.2">
+    <g class="map-tiles" fill="none" stroke="{tiling_color}" stroke-width="0.2">
     {cells}</g>
     <g class="map-numbers" text-anchor="middle">
     {numbers}</g>

@@ -23,18 +23,15 @@ pub fn draw_piece(job: Job, piece: Piece, number: Int, count: Int) -> Html {
   bends = BendTable(folds.map(fold => fold.entry()), inner_width)
   footer_top = size.y + 2.0 * margin
   table_top = footer_top + footer_height
-  width = svg.number(inner_width + 2.0 * margin)
-  height = svg.number(table_top + bends.height() + margin)
-  """
-    <svg xmlns="http://www.w3.org/2000/svg" width="{width}mm" height="{height}mm" viewBox="0 0 {width} {height}" font-family="sans-serif" stroke-width="0.3">
+  page_size = Flat { x: inner_width + 2.0 * margin, y: table_top + bends.height() + margin }
+  svg.page(page_size, """
     <title>{job.description()}: {name}</title>
     {layers.draw(svg.polygon(outline_on_page(piece)), id_prefix: "")}
     {footer(job, name, footer_top)}
     <g id="bends">
     {bends.draw(Flat { x: margin, y: table_top })}</g>
-    </svg>
 
-    """
+    """)
 }
 
 pub fn piece_name(number: Int, count: Int) -> Text { "piece {number} of {count}" }

@@ -63,13 +63,4 @@ fn print_style(size: Flat) -> Html {
     """)
 }
 
-fn page(size: Flat, content: Html) -> Html {
-  (width, height) = (svg.number(size.x), svg.number(size.y))
-  """
-    <section>
-    <svg xmlns="http://www.w3.org/2000/svg" width="{width}mm" height="{height}mm" viewBox="0 0 {width} {height}" font-family="sans-serif" stroke-width="0.3">
-    {content}</svg>
-    </section>
-
-    """
-}
+fn page(size: Flat, content: Html) -> Html { "<section>\n{svg.page(size, content)}</section>\n" }

@@ -5,6 +5,16 @@ import ./geometry { Flat, short }
 // Patterns are in millimeters, so this keeps a micron.
 pub fn number(value: F64) -> Text { short(value, 3) }
 
+// Makes a page on which a unit is a millimeter, so that it prints at full size.
+pub fn page(size: Flat, content: Html) -> Html {
+  (width, height) = (number(size.x), number(size.y))
+  """
+    <svg xmlns="http://www.w3.org/2000/svg" width="{width}mm" height="{height}mm" viewBox="0 0 {width} {height}" font-family="sans-serif" stroke-width="0.3">
+    {content}</svg>
+
+    """
+}
+
 pub fn points(corners: [Flat]) -> Text {
   corners.map(corner => "{number(corner.x)},{number(corner.y)}").join(" ")
 }
@@ -43,10 +53,14 @@ pub fn label(text: Str, center: Flat, size: F64, along: Flat = Flat { x: 1.0, y:
   degrees = (along.y.atan2(along.x).to_degrees() + 90.0).floor_mod(180.0) - 90.0
   transform = "translate({number(center.x)} {number(center.y)}) rotate({short(degrees)})"
   """
-    <text transform="{transform}" y="{number(size * 0.36)}" font-size="{number(size)}">{text}</text>
+    <text transform="{transform}" y="{number(baseline_drop(size))}" font-size="{number(size)}">{text}</text>
 
     """
 }
+
+// Returns how far a baseline is below the middle of its capitals, which are about 0.72 of the
+// text's size tall.
+pub fn baseline_drop(size: F64) -> F64 { 0.36 * size }
 
 // Returns about how wide a label is for each unit of its size.
 pub fn width_per_size(text: Str) -> F64 { 0.62 * F64(text.char_count()) }

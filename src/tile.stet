@@ -76,7 +76,7 @@ fn margin(piece: TiledPiece, cell: Cell, page_size: Flat) -> Html {
   }
 
   inset = cell_margin - overlap
-  name_start = Flat { x: inset, y: inner_line + 0.36 * name_size }
+  name_start = Flat { x: inset, y: inner_line + svg.baseline_drop(name_size) }
   description_size = svg.size_to_fit(piece.description, text_size, page_size.x - 2.0 * inset)
   bars = [
     (Flat { x: cell_margin, y: page_size.y - outer_line }, across),

@@ -68,6 +68,16 @@ pub fn Plan.piece_count(self) -> Int {
   @seams_in(:front) + @seams_in(:right) + @seams_in(:back) + @seams_in(:left)
 }
 
+pub spec fn is_allowed(plan: Plan) -> Bool { plan.piece_count() is 1 | 2 | 4 }
+
+pub fn all_plans() -> List<Plan> {
+  claim every plan: Plan { result.has(plan) }
+
+  Joint.all.flat_map(left => Joint.all.flat_map(back => Joint.all.flat_map(right => {
+    Joint.all.map(front => Plan { front, right, back, left })
+  })))
+}
+
 spec fn edges_at(spans: [Span], side: Side) -> Int {
   spans.count(span => span.start.side == side) + spans.count(span => span.end.side == side)
 }

@@ -1,23 +1,12 @@
 // Chooses how many pieces to make, and where the seams go.
 import ./job { Job }
 import ./measures { Side }
+import ./misfit { Misfit, always_overlaps, misfit }
 import ./pattern { Pattern }
 import ./piece { Piece, can_be_cut }
-import ./polygon { crosses_itself }
-import ./geometry { Flat }
-import ./seams { Joint, Plan, Span }
-import ./sheet { place, rounded_up }
+import ./seams { Plan, Span, all_plans, is_allowed }
+import ./sheet { place }
 import ./surface { Surface }
-
-// Why no plan will do.
-pub type Misfit = needs_sheet(Flat) | overlaps_itself
-
-pub fn Misfit.message(self) -> Text {
-  match self {
-    :needs_sheet(size) => "the sheet is too small even for four pieces: {size.x}x{size.y} is enough"
-    :overlaps_itself => "even in four pieces, one overlaps itself: use a shallower --round-collar"
-  }
-}
 
 // Returns the fewest pieces that can each be cut from the job's sheet. They have a seam on the side
 // `seam`, unless that would take more pieces.
@@ -130,66 +119,6 @@ fn can_cut(job: Job, surface: Surface, plan: Plan) -> Bool {
   plan.spans().all(span => cut(job, surface, span) is not none)
 }
 
-spec fn overlaps(job: Job, surface: Surface, plan: Plan) -> Bool {
-  any span in plan.spans() { crosses_itself(Pattern(job, surface, span).outline) }
-}
-
-spec fn always_overlaps(job: Job, surface: Surface) -> Bool {
-  every plan: Plan {
-    if is_allowed(plan) { overlaps(job, surface, plan) }
-  }
-}
-
-// Returns whether every way to make fewer than `count` pieces has an overlap, on any sheet.
-pub fn overlaps_in_fewer(job: Job, count: Int) -> Bool {
-  claim result == every plan: Plan {
-    if is_allowed(plan) and plan.piece_count() < count { overlaps(job, Surface(job), plan) }
-  }
-
-  surface = Surface(job)
-  all_plans().all(plan => plan.piece_count() >= count or size_needed(job, surface, plan) is none)
-}
-
-// Returns whether every way to make `count` pieces with a seam on this side has an overlap.
-pub fn overlaps_with_seam(job: Job, count: Int, side: Side) -> Bool {
-  claim result == every plan: Plan {
-    if is_allowed(plan) and plan.piece_count() == count and plan.is_cut(side) {
-      overlaps(job, Surface(job), plan)
-    }
-  }
-
-  surface = Surface(job)
-  all_plans().all(plan => {
-    plan.piece_count() != count or not plan.is_cut(side) or size_needed(job, surface, plan) is none
-  })
-}
-
-fn misfit(job: Job, surface: Surface) -> Misfit {
-  claim (result is :overlaps_itself) == always_overlaps(job, surface)
-
-  sizes = all_plans().filter_map(plan => size_needed(job, surface, plan))
-  closest = sizes.min_by(size => max(size.x / job.sheet.width, size.y / job.sheet.depth))
-    else return :overlaps_itself
-  :needs_sheet(rounded_up(closest, steps_per_mm: 1.0))
-}
-
-// Returns a size that each of the plan's pieces fits, or none if no sheet would do.
-fn size_needed(job: Job, surface: Surface, plan: Plan) -> Flat? {
-  claim (result is not none) == (is_allowed(plan) and not overlaps(job, surface, plan))
-
-  if plan.piece_count() is 0 | 3 { return none }
-  var needed = Flat.zero()
-  for span in plan.spans() {
-    outline = Pattern(job, surface, span).outline
-    if crosses_itself(outline) { return none }
-    needed = needed.max(place(outline, job.sheet).size)
-  }
-
-  needed
-}
-
-spec fn is_allowed(plan: Plan) -> Bool { plan.piece_count() is 1 | 2 | 4 }
-
 // Returns the first of the plans that work with the fewest pieces.
 fn fewest_pieces(plans: [Plan], works: pure fn(Plan) -> Bool) -> Plan? {
   proved require every plan: Plan { plans.has(plan) }
@@ -218,12 +147,4 @@ fn plans_by_preference(surface: Surface) -> List<Plan> {
     has_two_laps = spans.any(span => span.start.has_lap and span.end.has_lap)
     (is_uneven, seam_length, has_two_laps, spans.count(span => span.start.has_lap))
   })
-}
-
-fn all_plans() -> List<Plan> {
-  claim every plan: Plan { result.has(plan) }
-
-  Joint.all.flat_map(left => Joint.all.flat_map(back => Joint.all.flat_map(right => {
-    Joint.all.map(front => Plan { front, right, back, left })
-  })))
 }

@@ -1,7 +1,9 @@
-import ./geometry { direction }
+import ./geometry { Flat, direction }
 import ./measures { Offset, Rectangle }
-import ./polygon { Bounds }
+import ./misfit { size_needed }
+import ./polygon { Bounds, crosses_itself }
 import ./samples { Dials, plain_job, skewed_job }
+import ./seams { Joint }
 
 fn on_sheet(width: F64, depth: F64) -> Job {
   Job { ..plain_job(), sheet: Rectangle { width, depth } }
@@ -136,6 +138,7 @@ test "the side that's asked for ranks below the number of pieces, and above all 
   side: Side,
 ) {
   roomy = Job { ..dials.job() else return, tolerance: 9.0 }
+  if plan.piece_count() is 0 | 3 { return }
   size = size_needed(roomy, Surface(roomy), plan) else return
   job = Job { ..roomy, sheet: Rectangle { width: size.x + 1.0, depth: size.y + 1.0 } }
   best = best_plan(job, side) else panic("the sheet was made for a plan")
@@ -156,6 +159,7 @@ test "each piece gets one lap whenever that fits, and at its to end if it can" (
 ) {
   roomy = Job { ..dials.job() else return, tolerance: 9.0 }
   known = with_laps(Side.all.filter(side => is_cut[Int(side)]), each(:lap_on_start, :lap_on_end))
+  if known.piece_count() is 0 | 3 { return }
   size = size_needed(roomy, Surface(roomy), known) else return
   job = Job { ..roomy, sheet: Rectangle { width: size.x + 0.1, depth: size.y + 0.1 } }
   pieces = split(job, seam)

@@ -7,7 +7,7 @@ import ./output { piece_file, tiles_file, view_file }
 import ./seams { SeamEdge }
 import ./piece { Piece }
 import ./sheet { rounded_up }
-import ./split { overlaps_in_fewer, overlaps_with_seam }
+import ./misfit { overlaps_in_fewer, overlaps_with_seam }
 import ./tiling { Tiling }
 
 pub fn summary(

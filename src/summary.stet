@@ -3,11 +3,11 @@ import ./faces { FaceKind }
 import ./geometry { short }
 import ./job { Job }
 import ./measures { Side }
+import ./misfit { overlaps_in_fewer, overlaps_with_seam }
 import ./output { piece_file, tiles_file, view_file }
 import ./seams { SeamEdge }
 import ./piece { Piece }
 import ./sheet { rounded_up }
-import ./misfit { overlaps_in_fewer, overlaps_with_seam }
 import ./tiling { Tiling }
 
 pub fn summary(
@@ -16,8 +16,7 @@ pub fn summary(
   seam: Side? = none,
   tiling: Tiling? = none,
 ) -> List<Text> {
-  piece_count = pieces.size.with_noun("piece", "pieces")
-  var lines: List<Text> = [job.description(), "{piece_count} for a {job.sheet} sheet"]
+  var lines: List<Text> = [job.description(), "{piece_count(pieces)} for a {job.sheet} sheet"]
   for i, piece in pieces {
     size = rounded_up(piece.placement.size, steps_per_mm: 10.0)
     span = piece.pattern.span
@@ -33,29 +32,43 @@ pub fn summary(
     lines.push("  {tiles_file}   {count} on {tiles.paper} paper, {tiles.orientation.name}")
   }
 
-  if pieces.size > 1 and overlaps_in_fewer(job, pieces.size) {
-    lines.push("note: no sheet would allow fewer pieces, since one would overlap itself")
-  }
-
-  if seam is some(side) and not pieces.any(piece => piece.pattern.span.start.side == side) {
-    reason = if overlaps_with_seam(job, pieces.size, side) {
-      "a piece would overlap itself"
-    } else {
-      "it can't be made in {piece_count} for this sheet"
-    }
-
-    lines.push("note: no seam is on the {side.name}, since with one there {reason}")
-  }
-
-  lines + notes(job, pieces)
+  lines + notes(job, pieces, seam)
 }
+
+fn piece_count(pieces: [Piece]) -> Text { pieces.size.with_noun("piece", "pieces") }
 
 fn edge_text(edge: SeamEdge) -> Text {
   "{edge.letter.capital()} ({edge.side.name}{if edge.has_lap { ", lap" } else { "" }})"
 }
 
+fn notes(job: Job, pieces: [Piece], seam: Side?) -> List<Text> {
+  var lines = List<Text>()
+  if count_note(job, pieces) is some(note) { lines.push(note) }
+  if seam_note(job, pieces, seam) is some(note) { lines.push(note) }
+  lines + flap_notes(job, pieces)
+}
+
+// Says when it's an overlap, and not the sheet, that rules out fewer pieces.
+fn count_note(job: Job, pieces: [Piece]) -> Text? {
+  if pieces.size == 1 or not overlaps_in_fewer(job, pieces.size) { return none }
+  "note: no sheet would allow fewer pieces, since one would overlap itself"
+}
+
+// Says why there's no seam on the side that was asked for.
+fn seam_note(job: Job, pieces: [Piece], seam: Side?) -> Text? {
+  side = try seam
+  if pieces.any(piece => piece.pattern.span.start.side == side) { return none }
+  reason = if overlaps_with_seam(job, pieces.size, side) {
+    "a piece would overlap itself"
+  } else {
+    "it can't be made in {piece_count(pieces)} for this sheet"
+  }
+
+  "note: no seam is on the {side.name}, since with one there {reason}"
+}
+
 // Says where the pattern had no room for all that was asked for.
-fn notes(job: Job, pieces: [Piece]) -> List<Text> {
+fn flap_notes(job: Job, pieces: [Piece]) -> List<Text> {
   flaps = pieces.flat_map(piece => piece.pattern.flaps)
   var lines = List<Text>()
   for (kind, name, wanted) in [

@@ -6,17 +6,17 @@ import ./seams { Joint, Plan }
 import ./split { split }
 import ./surface { Surface }
 
-fn notes_for(job: Job) -> List<Text> { notes(job, split(job)) }
+fn flap_notes_for(job: Job) -> List<Text> { flap_notes(job, split(job)) }
 
 test "a lap or a collar that's cut short gets a note" {
-  expect notes_for(plain_job()) == []
-  expect notes_for(Job { ..plain_job(), rect_collar: 0.0, round_collar: 0.0 }) == []
+  expect flap_notes_for(plain_job()) == []
+  expect flap_notes_for(Job { ..plain_job(), rect_collar: 0.0, round_collar: 0.0 }) == []
 
-  [lap] = notes_for(Job { ..plain_job(), lap: 200.0 }) else panic("expected one note")
+  [lap] = flap_notes_for(Job { ..plain_job(), lap: 200.0 }) else panic("expected one note")
   expect lap.starts_with("note: a lap has room for only ") and lap.contains("of its 200 mm")
 
   flaring = Job { ..plain_job(), rect: Rectangle { width: 60.0, depth: 60.0 }, rect_collar: 250.0 }
-  [collar] = notes_for(flaring) else panic("expected one note")
+  [collar] = flap_notes_for(flaring) else panic("expected one note")
   expect collar.starts_with("note: a rectangular collar has room for only ")
 }
 
@@ -95,7 +95,7 @@ fn check_notes_on_sheets(job: Job) {
       wanted.push("note: no seam is on the {side.name}, since with one there {reason}")
     }
 
-    expect summary(job, pieces, seam)[3 + pieces.size..] == wanted + notes(job, pieces)
+    expect summary(job, pieces, seam)[3 + pieces.size..] == wanted + flap_notes(job, pieces)
   }
 }
 

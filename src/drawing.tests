@@ -138,7 +138,7 @@ fn read_creases(drawing: Str) -> List<Crease> {
 }
 
 fn drawings(job: Job) -> List<(Piece, Text)> {
-  pieces = split(job)
+  pieces = split(job).pieces
   pieces.map(piece => (piece, draw_piece(job, piece, 1, pieces.size).xml()))
 }
 
@@ -215,7 +215,7 @@ test "each bend's label is beside it on a low adapter with a far offset" {
     sheet: Rectangle { width: 9000.0, depth: 9000.0 },
   }
 
-  pieces = split(job)
+  pieces = split(job).pieces
   inspect(job, draw_all(job, pieces), pieces)
 }
 
@@ -238,7 +238,7 @@ test "the drawings make the adapter when its collars are crowded" (dials: Dials)
     Dials { ..dials, width: 0, depth: 0, rect_collar: 255 },
   )
   job = Job { ..small.job() else return, sheet: Rectangle { width: 9000.0, depth: 9000.0 } }
-  pieces = split(job) catch _ { return }
+  pieces = split(job).pieces catch _ { return }
   inspect(job, draw_all(job, pieces), pieces)
 }
 
@@ -257,7 +257,7 @@ test "the drawings make the adapter at a fine tolerance" (dials: Dials) {
     tolerance: 0.01 + F64(dials.tolerance) / 2000.0,
   }
 
-  pieces = split(job) catch _ { return }
+  pieces = split(job).pieces catch _ { return }
   inspect(job, draw_all(job, pieces), pieces)
 }
 
@@ -268,7 +268,7 @@ test "the tabs' figures add up on either side of the tolerance that adds a digit
     tolerance: each(0.099, 0.1),
   }
 
-  pieces = split(job) catch _ { return }
+  pieces = split(job).pieces catch _ { return }
   inspect(job, draw_all(job, pieces), pieces)
 }
 
@@ -316,7 +316,7 @@ test "an unbent tab's number is as large as its angle was, unless it would leave
 
   cramped = Job { ..roomy, round_collar: 8.0 }
   expect bend_labels(cramped).any(label => label.text == "T36" and 4.167 < label.size < 6)
-  pieces = split(cramped)
+  pieces = split(cramped).pieces
   inspect(cramped, draw_all(cramped, pieces), pieces)
 }
 
@@ -334,7 +334,7 @@ fn stubby_job() -> Job {
 
 test "numbers stay by their lines on stubby triangles" {
   job = stubby_job()
-  pieces = split(job)
+  pieces = split(job).pieces
   inspect(job, draw_all(job, pieces), pieces)
 }
 
@@ -351,7 +351,7 @@ test "numbers stay by their lines on slanted slivers" {
     round_collar: 0.0,
   }
 
-  pieces = split(job)
+  pieces = split(job).pieces
   inspect(job, draw_all(job, pieces), pieces)
 }
 
@@ -383,7 +383,7 @@ test "numbers stay by their lines on an adapter of a few millimeters" (dials: Di
   }
 
   // Coordinates are rounded to a micron, which is more than a label of a few microns has to spare.
-  pieces = split(job) catch _ { return }
+  pieces = split(job).pieces catch _ { return }
   inspect(job, draw_all(job, pieces), pieces, speck_size: 0.01)
 }
 

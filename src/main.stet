@@ -3,6 +3,7 @@ import cli
 import io
 import system
 import ./drawing { draw_piece }
+import ./geometry { Flat }
 import ./job { Job }
 import ./measures { Side }
 import ./output
@@ -10,7 +11,7 @@ import ./page_points { outline_on_page }
 import ./pages { draw_pages }
 import ./paper { Paper }
 import ./piece { Piece }
-import ./split { split }
+import ./split { Split, split }
 import ./summary { summary }
 import ./tiling { Tiling }
 import ./view { draw_view }
@@ -31,7 +32,8 @@ Options is cli.Cli {
 // line, in order, and a view of them all. So a job that's refused saves nothing.
 claim before output.save(folder, drawings, view, _) {
   any cli.read<Options>(_, _, _, _, _) returned options {
-    any split(job, seam) returned pieces {
+    any split(job, seam) returned chosen {
+      pieces = chosen.pieces
       identical(job, options.job)
         and seam == options.seam
         and folder == folder_path(options.folder)
@@ -48,7 +50,8 @@ claim before output.save(_, _, _, tiles) {
   any cli.read<Options>(_, _, _, _, _) returned options {
     (tiles is none) == (options.paper is none)
       and if tiles is some(pages) {
-        any split(job, seam) returned pieces {
+        any split(job, seam) returned chosen {
+          pieces = chosen.pieces
           any Tiling.choose(outlines, paper) returned tiling {
             identical(job, options.job)
               and seam == options.seam
@@ -82,9 +85,14 @@ fn folder_path(folder: cli.File) -> Path {
   "{path}"
 }
 
-fn tile(pieces: [Piece], paper: Paper) -> Tiling {
-  Tiling.choose(pieces.map(piece => outline_on_page(piece)), paper)
+// A job that has too many tiles without --seam is refused with that count, even if it has fewer
+// with it.
+fn tile(chosen: Split, paper: Paper) -> Tiling {
+  if chosen.usual_pieces() is some(usual) { _ = Tiling.choose(outlines_of(usual), paper) }
+  Tiling.choose(outlines_of(chosen.pieces), paper)
 }
+
+fn outlines_of(pieces: [Piece]) -> List<List<Flat>> { pieces.map(piece => outline_on_page(piece)) }
 
 fn main() -> u8 {
   // Once a job has been read, the run only reports success if its drawings were saved.
@@ -95,20 +103,15 @@ fn main() -> u8 {
   options = cli.read<Options>("duct") catch e { return cli.report(e) }
   job = options.job
   if job.obstacle() is some(obstacle) { return report(1, obstacle.message) }
-  pieces = split(job, options.seam) catch misfit { return report(1, misfit.message()) }
+  chosen = split(job, options.seam) catch misfit { return report(1, misfit.message()) }
   var tiling: Tiling? = none
   if options.paper is some(paper) {
-    // A job that has too many tiles without --seam is refused with the same count.
-    if options.seam is not none {
-      usual = split(job) catch misfit { return report(1, misfit.message()) }
-      _ = tile(usual, paper) catch excess { return report(1, excess.message()) }
-    }
-
-    tiling = tile(pieces, paper) catch excess { return report(1, excess.message()) }
+    tiling = tile(chosen, paper) catch excess { return report(1, excess.message()) }
   }
 
+  pieces = chosen.pieces
   drawings = List.filled_by(pieces.size, i => draw_piece(job, pieces[i], i + 1, pieces.size))
-  tiles = tiling.map(chosen => draw_pages(job, pieces, chosen))
+  tiles = tiling.map(layout => draw_pages(job, pieces, layout))
   output.save(folder_path(options.folder), drawings, draw_view(job, pieces), tiles) catch e {
     return report(3, "{e}")
   }

@@ -57,7 +57,7 @@ test "the saved drawings make the adapter that was asked for" with scenarios {
   with_tool(() => {
     expect run_command("out {options_for(job)}").exit_code == 0
     expect saved_drawings().size == count
-    inspect(job, saved_drawings(), split(job))
+    inspect(job, saved_drawings(), split(job).pieces)
   })
 }
 
@@ -86,7 +86,7 @@ test "the sides and the defaults mean what the README says" with scenarios {
 
   with_tool(() => {
     expect run_command("{plain} --tilt 15 {option}").exit_code == 0
-    inspect(job, saved_drawings(), split(job))
+    inspect(job, saved_drawings(), split(job).pieces)
   })
 }
 
@@ -186,7 +186,7 @@ test "a long table and the footer are both on the page" with scenarios {
       "T296: DOWN 5.17° · 2.67",
     ])
     job = Job { ..plain_job(), thickness: 0.8, tolerance: 0.02 }
-    inspect(job, saved_drawings(), split(job))
+    inspect(job, saved_drawings(), split(job).pieces)
   })
 }
 
@@ -551,7 +551,7 @@ test "a seam at the back halves the back, and leaves the front whole" with scena
     expect letters_on(drawing, "BACK") == ["A", "A"]
     expect letters_on(drawing, "FRONT") == [""]
     job = Job { ..plain_job(), thickness: 0.8 }
-    inspect(job, saved_drawings(), split(job, :back))
+    inspect(job, saved_drawings(), split(job, :back).pieces)
   })
 }
 
@@ -568,7 +568,7 @@ test "the view and the table follow the seam" with scenarios {
       """
     view = read_file("out/view.svg") else panic("there's no view")
     expect view.contains(">RIGHT, seam A<") and view.count(", seam ") == 1
-    inspect(hood_job(), saved_drawings(), split(hood_job(), :right))
+    inspect(hood_job(), saved_drawings(), split(hood_job(), :right).pieces)
   })
 }
 
@@ -606,7 +606,7 @@ test "the seam that's asked for needn't be A" with scenarios {
     }
 
     job = Job { ..hood_job(), sheet: Rectangle { width: 1000.0, depth: 600.0 } }
-    inspect(job, saved_drawings(), split(job, :left))
+    inspect(job, saved_drawings(), split(job, :left).pieces)
   })
 }
 
@@ -684,7 +684,7 @@ test "a seam that needs uneven pieces gets them, with no note" with scenarios {
     expect result.stdout.contains("from A (back) to B (left, lap)")
     expect not result.stdout.contains("note")
     job = Job { ..hood_job(), sheet: Rectangle { width: 1100.0, depth: 440.0 } }
-    inspect(job, saved_drawings(), split(job, :back))
+    inspect(job, saved_drawings(), split(job, :back).pieces)
   })
 }
 

@@ -7,7 +7,7 @@ import ./samples { Dials, plain_job, skewed_job }
 import ./split { split }
 
 fn inspect_on(job: Job, paper: Paper) {
-  pieces = split(job) catch _ { return }
+  pieces = split(job).pieces catch _ { return }
   drawings = List.filled_by(pieces.size, i => draw_piece(job, pieces[i], i + 1, pieces.size).xml())
   tiling = Tiling.choose(pieces.map(piece => outline_on_page(piece)), paper) catch excess {
     expect excess.count == best_turn(drawings, paper.short, paper.long).1 and excess.count > 300
@@ -18,7 +18,7 @@ fn inspect_on(job: Job, paper: Paper) {
 }
 
 fn pages_on(job: Job, paper: Paper) -> Text {
-  pieces = split(job)
+  pieces = split(job).pieces
   draw_pages(job, pieces, Tiling.choose(pieces.map(piece => outline_on_page(piece)), paper)).text()
 }
 

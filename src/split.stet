@@ -8,13 +8,21 @@ import ./seams { Plan, Span, all_plans, is_allowed }
 import ./sheet { place }
 import ./surface { Surface }
 
+// `passed_over` is the usual plan, if another was chosen to get the seam that was asked for.
+pub type Split { pub readonly pieces: List<Piece>, job: Job, passed_over: Plan? }
+
+// Returns the pieces that the job has without its seam, or none if they're the same.
+pub fn Split.usual_pieces(self) -> List<Piece>? {
+  @passed_over.map(plan => cut_all(@job, Surface(@job), plan))
+}
+
 // Returns the fewest pieces that can each be cut from the job's sheet. They have a seam on the side
 // `seam`, unless that would take more pieces.
-pub fn split(job: Job, seam: Side? = none) -> List<Piece> {
+pub fn split(job: Job, seam: Side? = none) -> Split {
   // No plan whose pieces can all be cut has fewer, and the job is refused only if there's none.
   claim every plan: Plan {
     if is_allowed(plan) and can_cut(job, Surface(job), plan) {
-      succeeds and result.size <= plan.piece_count()
+      succeeds and result.pieces.size <= plan.piece_count()
     }
   }
 
@@ -23,9 +31,9 @@ pub fn split(job: Job, seam: Side? = none) -> List<Piece> {
   claim if succeeds and seam is some(side) {
     every plan: Plan {
       if plan.is_cut(side)
-          and plan.piece_count() == result.size
+          and plan.piece_count() == result.pieces.size
           and can_cut(job, Surface(job), plan) {
-        has_seam(result, side)
+        has_seam(result.pieces, side)
       }
     }
   }
@@ -33,8 +41,8 @@ pub fn split(job: Job, seam: Side? = none) -> List<Piece> {
   // The seams and laps are the usual ones, unless that's changed to get the seam that was asked
   // for.
   claim if succeeds and usual_plan(job, Surface(job)) is some(plan) {
-    result.map(piece => piece.pattern.span) == plan.spans()
-      or seam is some(side) and not plan.is_cut(side) and has_seam(result, side)
+    result.pieces.map(piece => piece.pattern.span) == plan.spans()
+      or seam is some(side) and not plan.is_cut(side) and has_seam(result.pieces, side)
   }
 
   // Whether a job is refused, and why, doesn't depend on the seam.
@@ -44,16 +52,18 @@ pub fn split(job: Job, seam: Side? = none) -> List<Piece> {
   // It's only said to overlap if no sheet would help.
   claim if fails :overlaps_itself { always_overlaps(job, Surface(job)) }
 
-  claim if succeeds { result.size is 1 | 2 | 4 }
+  claim if succeeds { result.pieces.size is 1 | 2 | 4 }
 
   // The pieces are those of one plan, in order, so what `Plan.spans` claims is true of them.
   claim if succeeds {
-    any plan: Plan { result.map(piece => piece.pattern.span) == plan.spans() }
+    any plan: Plan {
+      result.pieces.map(piece => piece.pattern.span) == plan.spans()
+    }
   }
 
   // Each is this job's pattern for its span, and is on this job's sheet.
   claim if succeeds {
-    every piece in result {
+    every piece in result.pieces {
       identical(piece.pattern, Pattern(job, Surface(job), piece.pattern.span))
         and identical(piece.sheet, job.sheet)
     }
@@ -62,7 +72,8 @@ pub fn split(job: Job, seam: Side? = none) -> List<Piece> {
   surface = Surface(job)
   usual = usual_plan(job, surface) else fail misfit(job, surface)
   plan = move_seam(usual, seam, plans_by_preference(surface), plan => can_cut(job, surface, plan))
-  plan.spans().map(span => cut(job, surface, span) else panic("the plan was just tried"))
+  passed_over: Plan? = if plan == usual { none } else { usual }
+  Split { pieces: cut_all(job, surface, plan), job, passed_over }
 }
 
 spec fn has_seam(pieces: [Piece], side: Side) -> Bool {
@@ -108,6 +119,10 @@ fn cut(job: Job, surface: Surface, span: Span) -> Piece? {
   }
 
   Piece.on_sheet(Pattern(job, surface, span), job.sheet)
+}
+
+fn cut_all(job: Job, surface: Surface, plan: Plan) -> List<Piece> {
+  plan.spans().map(span => cut(job, surface, span) else panic("the plan has been tried"))
 }
 
 fn can_cut(job: Job, surface: Surface, plan: Plan) -> Bool {

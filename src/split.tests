@@ -10,7 +10,7 @@ fn on_sheet(width: F64, depth: F64) -> Job {
 }
 
 fn quarter_counts(job: Job) -> List<Int> {
-  split(job).map(piece => piece.pattern.span.quarter_count())
+  split(job).pieces.map(piece => piece.pattern.span.quarter_count())
 }
 
 test "a smaller sheet takes more pieces" {
@@ -22,7 +22,7 @@ test "a smaller sheet takes more pieces" {
 
 test "the seam goes on the shortest side" {
   job = Job { ..plain_job(), offset: Offset { right: -75.0, back: 0.0 } }
-  expect split(job)[0].pattern.span.start.side == :left
+  expect split(job).pieces[0].pattern.span.start.side == :left
 }
 
 test "a piece that would overlap itself is split, however large the sheet" {
@@ -33,7 +33,7 @@ test "a piece that would overlap itself is split, however large the sheet" {
 test "the sheet that a refusal suggests is large enough" {
   _ = split(on_sheet(300.0, 300.0)) catch misfit {
     :needs_sheet(size) = misfit else panic("expected a size")
-    expect split(on_sheet(size.x, size.y)).size == 4
+    expect split(on_sheet(size.x, size.y)).pieces.size == 4
     return
   }
 
@@ -51,7 +51,7 @@ test "a small sheet isn't blamed on a collar that a larger sheet has room for" {
     round_collar: 138.0,
   }
 
-  expect split(job).size == 1
+  expect split(job).pieces.size == 1
   expect split(Job { ..job, sheet: Rectangle { width: 400.0, depth: 400.0 } }) fails :needs_sheet(_)
 }
 
@@ -81,7 +81,7 @@ test "there are no more pieces than in a plan that's known to fit" (
   }
 
   sheet = Rectangle { width: needed.x + 1e-6, depth: needed.y + 1e-6 }
-  pieces = split(Job { ..job, sheet })
+  pieces = split(Job { ..job, sheet }).pieces
   expect pieces.size <= plan.piece_count() and pieces.size is 1 | 2 | 4
   for piece in pieces {
     for point in piece.pattern.outline {
@@ -97,13 +97,13 @@ fn seam_sides(pieces: [Piece]) -> List<Side> { spans_of(pieces).map(span => span
 
 test "one piece has its seam on the side that's asked for, even if another is shorter" {
   side = each(Side.all)
-  expect seam_sides(split(skewed_job(), side)) == [side]
+  expect seam_sides(split(skewed_job(), side).pieces) == [side]
 }
 
 test "two pieces have a seam on the side that's asked for, and are still counted from the front" {
   job = on_sheet(1000.0, 500.0)
-  expect seam_sides(split(job, each(Side.front, Side.back))) == [:front, :back]
-  expect seam_sides(split(job, each(Side.right, Side.left))) == [:right, :left]
+  expect seam_sides(split(job, each(Side.front, Side.back)).pieces) == [:front, :back]
+  expect seam_sides(split(job, each(Side.right, Side.left)).pieces) == [:right, :left]
 }
 
 fn has_a_lap_each(spans: [Span]) -> Bool {
@@ -142,7 +142,9 @@ test "the side that's asked for ranks below the number of pieces, and above all 
   size = size_needed(roomy, Surface(roomy), plan) else return
   job = Job { ..roomy, sheet: Rectangle { width: size.x + 1.0, depth: size.y + 1.0 } }
   best = best_plan(job, side) else panic("the sheet was made for a plan")
-  (usual, pieces) = (split(job), split(job, side))
+  (usual, chosen) = (split(job).pieces, split(job, side))
+  pieces = chosen.pieces
+  expect spans_of(chosen.usual_pieces() else pieces) == spans_of(usual)
   expect spans_of(pieces) == best.spans()
   expect pieces.size == usual.size
   if seam_sides(usual).has(side) or not best.is_cut(side) {
@@ -162,7 +164,7 @@ test "each piece gets one lap whenever that fits, and at its to end if it can" (
   if known.piece_count() is 0 | 3 { return }
   size = size_needed(roomy, Surface(roomy), known) else return
   job = Job { ..roomy, sheet: Rectangle { width: size.x + 0.1, depth: size.y + 0.1 } }
-  pieces = split(job, seam)
+  pieces = split(job, seam).pieces
   plans = [Joint.lap_on_end, :lap_on_start].map(joint => with_laps(seam_sides(pieces), joint))
   if plans.first_where(plan => can_cut(job, Surface(job), plan)) is some(plan) {
     expect spans_of(pieces) == plan.spans()

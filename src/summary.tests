@@ -6,7 +6,7 @@ import ./seams { Joint, Plan }
 import ./split { split }
 import ./surface { Surface }
 
-fn flap_notes_for(job: Job) -> List<Text> { flap_notes(job, split(job)) }
+fn flap_notes_for(job: Job) -> List<Text> { flap_notes(job, split(job).pieces) }
 
 test "a lap or a collar that's cut short gets a note" {
   expect flap_notes_for(plain_job()) == []
@@ -22,7 +22,7 @@ test "a lap or a collar that's cut short gets a note" {
 
 test "there's a note for just those flaps that come to a point" (dials: Dials) {
   job = dials.job() else return
-  pieces = split(job) catch _ { return }
+  pieces = split(job).pieces catch _ { return }
   faces = pieces.flat_map(piece => piece.pattern.faces())
   for (kind, start) in [
     (FaceKind.lap, "note: a lap "),
@@ -47,15 +47,15 @@ fn printed_sheet(job: Job, pieces: [Piece]) -> Rectangle {
 
 test "an offcut of the size that's printed makes the adapter in one piece" {
   job = Job { ..plain_job(), thickness: 0.8 }
-  expect split(job).size == 1
-  expect split(Job { ..job, sheet: printed_sheet(job, split(job)) }).size == 1
+  expect split(job).pieces.size == 1
+  expect split(Job { ..job, sheet: printed_sheet(job, split(job).pieces) }).pieces.size == 1
 }
 
 test "any job's pieces fit the sizes that are printed for them" (dials: Dials) {
   job = dials.job() else return
-  pieces = split(job) catch _ { return }
+  pieces = split(job).pieces catch _ { return }
   sheet = printed_sheet(job, pieces)
-  expect split(Job { ..job, sheet }).size <= pieces.size
+  expect split(Job { ..job, sheet }).pieces.size <= pieces.size
   expect pieces.any(piece => piece.placement.size.x.is_near(sheet.width, 0.101))
   expect pieces.any(piece => piece.placement.size.y.is_near(sheet.depth, 0.101))
 }
@@ -78,7 +78,7 @@ fn check_notes_on_sheets(job: Job) {
   possible = plans_for_any_sheet(job)
   seams: List<Side?> = [none, :front, :right, :back, :left]
   for seam in seams {
-    pieces = split(job, seam) catch _ { return }
+    pieces = split(job, seam).pieces catch _ { return }
     var wanted = List<Text>()
     if pieces.size > 1 and not possible.any(plan => plan.piece_count() < pieces.size) {
       wanted.push("note: no sheet would allow fewer pieces, since one would overlap itself")
@@ -125,7 +125,8 @@ test "the notes on fewer pieces, the seam and a collar come in that order" {
     rect_collar: 60.0,
   }
 
-  expect summary(job, split(job, :front), :front).count(line => line.starts_with("note: ")) == 3
+  expect summary(job, split(job, :front).pieces, :front).count(line => line.starts_with("note: "))
+    == 3
   check_notes_on_sheets(job)
 }
 
@@ -140,7 +141,7 @@ test "four pieces get the note too, if no sheet would make them two" {
     round_collar: 41.0,
   }
 
-  lines = summary(job, split(job))
+  lines = summary(job, split(job).pieces)
   expect lines[1].starts_with("4 pieces") and lines[7].starts_with("note: no sheet would allow")
   check_notes_on_sheets(job)
 }

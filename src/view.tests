@@ -4,7 +4,7 @@ import ./samples { Dials, plain_job }
 import ./split { split }
 
 fn facets_of(job: Job) -> List<Facet> {
-  split(job).flat_map(piece => piece.pattern.faces()).map(face => Facet { face, hue: 0 })
+  split(job).pieces.flat_map(piece => piece.pattern.faces()).map(face => Facet { face, hue: 0 })
 }
 
 test "from above, the right is to the right and the back is at the top" {
@@ -31,13 +31,13 @@ test "a round collar that faces away is painted behind the body" {
 
 test "the view names each seam on its side" {
   job = Job { ..plain_job(), sheet: Rectangle { width: 1000.0, depth: 500.0 } }
-  view = draw_view(job, split(job)).xml()
+  view = draw_view(job, split(job).pieces).xml()
   expect [">FRONT, seam A<", ">RIGHT<", ">BACK, seam B<", ">LEFT<"].all(name => view.contains(name))
 }
 
 fn four_piece_view() -> Text {
   job = Job { ..plain_job(), sheet: Rectangle { width: 500.0, depth: 450.0 } }
-  draw_view(job, split(job)).xml()
+  draw_view(job, split(job).pieces).xml()
 }
 
 // Returns where this text is in one picture, from its center and with y up.

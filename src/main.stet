@@ -6,7 +6,7 @@ import ./drawing { draw_piece }
 import ./geometry { Flat }
 import ./job { Job }
 import ./measures { Side }
-import ./output
+import ./output { folder_path }
 import ./page_points { outline_on_page }
 import ./pages { draw_pages }
 import ./paper { Paper }
@@ -70,19 +70,6 @@ claim never uses files except [output.save]
 
 fn report(exit_code: u8, message: Str) -> u8 {
   io.report(exit_code, "duct: {system.unquoted_line(message)}")
-}
-
-// A file's name can't be joined to a path that ends in /., so this leaves that ending off.
-fn folder_path(folder: cli.File) -> Path {
-  claim if not folder.text().ends_with("/.") { result == folder.path() }
-
-  if not folder.text().ends_with("/.") { return folder.path() }
-  var names = folder.setting().split_settings("/")
-  while names is [_, .., last] and last == "." { _ = names.pop() }
-  var path: system.Setting = names[0]
-  for name in names[1..] { path = "{path}/{name}" }
-  if path.is_empty() { path = "{path}/" }  // The root keeps its slash.
-  "{path}"
 }
 
 // A job that has too many tiles without --seam is refused with that count, even if it has fewer

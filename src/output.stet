@@ -1,7 +1,9 @@
-// Saves a job's drawings.
+// Saves a job's drawings, and spells the paths of their folder and their files.
+import cli
 import file_changes
 import io
 import markup
+import system
 
 const max_pieces = 4
 pub const view_file = "view.svg"
@@ -9,8 +11,23 @@ pub const tiles_file = "tiles.html"
 
 pub fn piece_file(number: Int) -> Text { "piece-{number}.svg" }
 
+// A file's name can't be joined to a path that ends in /., so this leaves that ending off.
+pub fn folder_path(folder: cli.File) -> Path {
+  claim if not folder.text().ends_with("/.") { result == folder.path() }
+
+  if not folder.text().ends_with("/.") { return folder.path() }
+  var names = folder.setting().split_settings("/")
+  while names is [_, .., last] and last == "." { _ = names.pop() }
+  var path: system.Setting = names[0]
+  for name in names[1..] { path = "{path}/{name}" }
+  if path.is_empty() { path = "{path}/" }  // The root keeps its slash.
+  "{path}"
+}
+
 fn file_in(folder: Path, name: Str) -> Path { "{folder}/{name}" }
 
+// The slash says that it's a folder. Without it, if the folder had just been removed, the lock
+// would make a file in its place.
 fn lock_path(folder: Path) -> Path { "{folder}/" }
 
 // An earlier job's drawings are all removed before any is written. So a leftover piece can't be

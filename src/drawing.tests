@@ -8,7 +8,7 @@ import ./polygon { Bounds, crosses_itself }
 import ./printout {
   Label, Printout, between, group, is_inside, number_between, read_outline, read_point,
 }
-import ./samples { Dials, plain_job, skewed_job }
+import ./samples { Dials, hood_job, plain_job, skewed_job, thin_job }
 import ./seams { Plan }
 import ./split { split }
 import ./surface { Surface }
@@ -287,7 +287,7 @@ fn bend_labels(job: Job) -> List<Label> {
 
 test "labels with room are whole and readable" {
   (rect_collar, round_collar, count) = each((0.0, 0.0, 56), (25.0, 50.0, 113))
-  labels = bend_labels(Job { ..plain_job(), thickness: 0.8, rect_collar, round_collar })
+  labels = bend_labels(Job { ..thin_job(), rect_collar, round_collar })
   expect labels.size == count
   expect labels.all(label => label.text.contains("°") and label.size >= 2.5)
 }
@@ -388,13 +388,7 @@ test "numbers stay by their lines on an adapter of a few millimeters" (dials: Di
 }
 
 test "seam letters and side names are large on roomy flats" {
-  job = Job {
-    ..skewed_job(),
-    toward: Heading { degrees: 90.0 },
-    thickness: 0.8,
-    sheet: Rectangle { width: 1000.0, depth: 600.0 },
-  }
-
+  job = Job { ..hood_job(), sheet: Rectangle { width: 1000.0, depth: 600.0 } }
   labels = drawings(job).flat_map(((_, drawing)) => Printout.read(drawing).labels)
   expect labels.count(label => label.layer == "letters" and label.size >= 10.0) == 4
   expect labels.count(label => is_side_name(label.text) and label.size >= 3.0) == 6

@@ -1,6 +1,10 @@
 // These tests run the real main on a simulated machine.
 import server/scenarios {
-  check_concurrent, main_host, power_loss, read_file, run_command, set_disk_fault, write_file,
+  check_concurrent, power_loss, read_file, run_command, set_disk_fault, write_file,
+}
+import ./commands {
+  all_in_folder, halved_hood, halved_hood_summary, hood, numbers, piece_titles, saved_drawings,
+  saved_files, saved_svgs, saved_tiles, thin, thin_options,
 }
 import ./inspection { inspect }
 import ./measures { Heading, Offset, Rectangle, Side }
@@ -8,24 +12,15 @@ import ./page_inspection {
   check_length, elements, guide_entries, inspect_pages, is_tile, read_pages, texts_in, tile_group,
 }
 import ./printout { Printout, between, is_inside, read_table }
-import ./samples { plain_job, skewed_job }
-
-const plain = "out --rect 400x300 --round 250 --height 300 --thickness 0.8 --sheet 2000x1000"
+import ./samples { hood_job, skewed_job, thin_job }
 
 fn with_tool(scene: fn()) { scenarios.run(main, autostart: false, scene) }
 
 test "the summary repeats the job, and lists the files" with scenarios {
   with_tool(() => {
-    result = run_command("{plain} --offset 120,-45 --tilt 20 --toward back --sheet 1000x600")
+    result = run_command(halved_hood)
     expect result.exit_code == 0 and result.stderr == ""
-    expect result.stdout == """
-      400x300 to Ø250, height 300, offset 120,-45, tilt 20° toward back, 0.8 mm metal
-      2 pieces for a 1000x600 sheet
-        piece-1.svg  700.1x394.5, 29 bends, from A (front) to B (back, lap)
-        piece-2.svg  601.5x496.3, 29 bends, from B (back) to A (front, lap)
-        view.svg     the finished adapter
-
-      """
+    expect result.stdout == halved_hood_summary
   })
 }
 
@@ -37,10 +32,6 @@ fn options_for(job: Job) -> Text {
     "--rect-collar {job.rect_collar} --round-collar {job.round_collar} --lap {job.lap}",
     "--tolerance {job.tolerance}",
   ].join(" ")
-}
-
-fn saved_drawings() -> List<Text> {
-  [1, 2, 3, 4].filter_map(number => read_file("out/piece-{number}.svg"))
 }
 
 test "the saved drawings make the adapter that was asked for" with scenarios {
@@ -85,12 +76,10 @@ test "the sides and the defaults mean what the README says" with scenarios {
   }
 
   with_tool(() => {
-    expect run_command("{plain} --tilt 15 {option}").exit_code == 0
+    expect run_command("{thin} --tilt 15 {option}").exit_code == 0
     inspect(job, saved_drawings(), split(job).pieces)
   })
 }
-
-fn numbers(prefix: Str, count: Int) -> List<Text> { List.filled_by(count, i => "{prefix}{i + 1}") }
 
 // `counts` has the body's bends, the rectangular collar's folds, and the tabs.
 fn expect_table(drawing: Str, counts: (Int, Int, Int), among: [Str]) {
@@ -127,17 +116,9 @@ test "a bend with no room for its label is read from the table" with scenarios {
 
 test "each piece numbers its own bends, from its first seam" with scenarios {
   with_tool(() => {
-    shape = "--rect 400x300 --round 250 --height 300 --offset 120,-45 --tilt 20 --toward 90"
-    result = run_command("out {shape} --thickness 0.8 --sheet 1000x600")
+    result = run_command("{halved_hood} --toward 90")
     expect result.exit_code == 0
-    expect result.stdout == """
-      400x300 to Ø250, height 300, offset 120,-45, tilt 20° toward back, 0.8 mm metal
-      2 pieces for a 1000x600 sheet
-        piece-1.svg  700.1x394.5, 29 bends, from A (front) to B (back, lap)
-        piece-2.svg  601.5x496.3, 29 bends, from B (back) to A (front, lap)
-        view.svg     the finished adapter
-
-      """
+    expect result.stdout == halved_hood_summary
     [first, second] = saved_drawings() else panic("expected two pieces")
     expect_table(first, (29, 3, 27), [
       "1: UP 3.18° · 352.4",
@@ -154,9 +135,7 @@ test "each piece numbers its own bends, from its first seam" with scenarios {
 
 test "without collars, the table has just the body's bends" with scenarios {
   with_tool(() => {
-    shape = "--rect 400x300 --round 250 --height 300"
-    result =
-      run_command("out {shape} --thickness 0.8 --sheet 2000x1000 --rect-collar 0 --round-collar 0")
+    result = run_command("{thin} --rect-collar 0 --round-collar 0")
     expect result.exit_code == 0
     expect result.stdout == """
       400x300 to Ø250, height 300, 0.8 mm metal
@@ -171,8 +150,7 @@ test "without collars, the table has just the body's bends" with scenarios {
 
 test "a long table and the footer are both on the page" with scenarios {
   with_tool(() => {
-    shape = "--rect 400x300 --round 250 --height 300"
-    result = run_command("out {shape} --thickness 0.8 --sheet 2000x1000 --tolerance 0.02")
+    result = run_command("{thin} --tolerance 0.02")
     expect result.exit_code == 0
     expect result.stdout == """
       400x300 to Ø250, height 300, 0.8 mm metal
@@ -185,7 +163,7 @@ test "a long table and the footer are both on the page" with scenarios {
       "1: UP 0.73° · 361.64",
       "T296: DOWN 5.17° · 2.67",
     ])
-    job = Job { ..plain_job(), thickness: 0.8, tolerance: 0.02 }
+    job = Job { ..thin_job(), tolerance: 0.02 }
     inspect(job, saved_drawings(), split(job).pieces)
   })
 }
@@ -221,18 +199,16 @@ test "tabs that overlap even in four pieces are refused" with scenarios {
   })
 }
 
-fn saved_tiles() -> Text { read_file("out/tiles.html") else panic("there are no tiles") }
-
 test "paper adds tiles and a line about them, and changes nothing else" with scenarios {
   with_tool(() => {
-    without = run_command(plain)
-    drawings = saved_files()
-    result = run_command("{plain} --paper 1300x600")
+    without = run_command(thin)
+    drawings = saved_svgs()
+    result = run_command("{thin} --paper 1300x600")
     expect result.stdout == without.stdout + "  tiles.html   1 tile on 600x1300 paper, landscape\n"
-    expect saved_files() == drawings
+    expect saved_svgs() == drawings
     inspect_pages(saved_tiles(), saved_drawings(), 600.0, 1300.0)
 
-    expect run_command(plain) == without
+    expect run_command(thin) == without
     expect all_in_folder() == ["out/piece-1.svg", "out/view.svg"]
   })
 }
@@ -253,7 +229,7 @@ fn tiles_of_piece(number: Int) -> Int {
 
 test "only cells with metal get tiles, even for a sliver" with scenarios {
   with_tool(() => {
-    result = run_command("{plain} --paper A4")
+    result = run_command("{thin} --paper A4")
     expect result.exit_code == 0
     expect result.stdout == """
       400x300 to Ø250, height 300, 0.8 mm metal
@@ -274,18 +250,9 @@ test "only cells with metal get tiles, even for a sliver" with scenarios {
 
 test "each piece has its own guide and tiles, and the next job removes them" with scenarios {
   with_tool(() => {
-    shape = "--rect 400x300 --round 250 --height 300 --offset 120,-45 --tilt 20 --toward back"
-    result = run_command("out {shape} --thickness 0.8 --sheet 1000x600 --paper a3")
+    result = run_command("{halved_hood} --paper a3")
     expect result.exit_code == 0
-    expect result.stdout == """
-      400x300 to Ø250, height 300, offset 120,-45, tilt 20° toward back, 0.8 mm metal
-      2 pieces for a 1000x600 sheet
-        piece-1.svg  700.1x394.5, 29 bends, from A (front) to B (back, lap)
-        piece-2.svg  601.5x496.3, 29 bends, from B (back) to A (front, lap)
-        view.svg     the finished adapter
-        tiles.html   8 tiles on A3 paper, landscape
-
-      """
+    expect result.stdout == halved_hood_summary + "  tiles.html   8 tiles on A3 paper, landscape\n"
     expect tiles_of_piece(1) == 4 and tiles_of_piece(2) == 4
     expect check_lengths() == ["702.4", "620.3"]
     inspect_pages(saved_tiles(), saved_drawings(), 297.0, 420.0)
@@ -354,7 +321,7 @@ test "a piece on one tile has no trim lines or crosses" with scenarios {
 test "a long table goes on over pages, and a job with too many tiles leaves it alone"
     with scenarios {
   with_tool(() => {
-    result = run_command("{plain} --tolerance 0.02 --paper A4")
+    result = run_command("{thin} --tolerance 0.02 --paper A4")
     expect result.exit_code == 0
     expect result.stdout == """
       400x300 to Ø250, height 300, 0.8 mm metal
@@ -367,18 +334,18 @@ test "a long table goes on over pages, and a job with too many tiles leaves it a
     expect guide_entries(read_pages(saved_tiles()).filter(page => not is_tile(page))).size == 601
     inspect_pages(saved_tiles(), saved_drawings(), 210.0, 297.0)
 
-    before = saved_files_and_tiles()
+    before = saved_files()
     shape = "--rect 2000x1500 --round 1000 --height 1200"
     refused = run_command("out {shape} --thickness 1 --sheet 3000x2000 --paper 200x200")
     expect refused.exit_code == 1 and refused.stdout == ""
     expect refused.stderr.contains("328 tiles") and refused.stderr.contains("use larger paper")
-    expect saved_files_and_tiles() == before
+    expect saved_files() == before
   })
 }
 
 test "paper that's too small is refused, and nothing is saved" with scenarios {
   with_tool(() => {
-    result = run_command("{plain} --paper 199x297")
+    result = run_command("{thin} --paper 199x297")
     expect result.exit_code == 2 and result.stdout == "" and result.stderr.contains("--paper")
     expect all_in_folder() == []
   })
@@ -401,33 +368,26 @@ test "a wrong measurement is refused by name" with scenarios {
     ("--paper", "A5"),
   )
   with_tool(() => {
-    result = run_command("{plain} {option} {value}")
+    result = run_command("{thin} {option} {value}")
     expect result.exit_code == 2 and result.stdout == "" and result.stderr.contains(option)
   })
 }
 
 test "openings that run into each other are refused" with scenarios {
   with_tool(() => {
-    low = run_command("{plain} --height 60 --tilt 30")
+    low = run_command("{thin} --height 60 --tilt 30")
     expect low.exit_code == 1 and low.stderr.contains("comes down to the rectangle's level")
-    leaning = run_command("{plain} --height 100 --tilt 30")
+    leaning = run_command("{thin} --height 100 --tilt 30")
     expect leaning.exit_code == 1 and leaning.stderr.contains("leans into the rectangle")
-  })
-}
-
-fn piece_titles() -> List<Text> {
-  [1, 2, 3, 4].filter_map(number => {
-    drawing = try read_file("out/piece-{number}.svg")
-    copy (try drawing.cut_text("<title>").1).cut('<').0
   })
 }
 
 test "a job replaces all of the last one's pieces, and nothing else" with scenarios {
   with_tool(() => {
-    expect run_command("{plain} --sheet 500x450").exit_code == 0
+    expect run_command("{thin} --sheet 500x450").exit_code == 0
     expect piece_titles().size == 4
     write_file("out/notes.txt", "keep")
-    expect run_command("{plain} --round 200").exit_code == 0
+    expect run_command("{thin} --round 200").exit_code == 0
     expect piece_titles() == ["400x300 to Ø200, height 300, 0.8 mm metal: piece 1 of 1"]
     expect (read_file("out/view.svg") else "").contains("Ø200")
     expect read_file("out/notes.txt") == "keep"
@@ -436,9 +396,9 @@ test "a job replaces all of the last one's pieces, and nothing else" with scenar
 
 test "a job that's refused leaves the folder alone" with scenarios {
   with_tool(() => {
-    expect run_command(plain).exit_code == 0
+    expect run_command(thin).exit_code == 0
     before = piece_titles()
-    result = run_command("{plain} --round 200 --sheet 100x100")
+    result = run_command("{thin} --round 200 --sheet 100x100")
     expect result.exit_code == 1 and result.stderr.contains("the sheet is too small")
     expect piece_titles() == before
   })
@@ -448,9 +408,9 @@ test "a failing disk never leaves pieces of two jobs" with scenarios {
   operations = each(0..45)
   paper = each("", "--paper A3")
   with_tool(() => {
-    expect run_command("{plain} --sheet 500x450 --paper A3").exit_code == 0
+    expect run_command("{thin} --sheet 500x450 --paper A3").exit_code == 0
     set_disk_fault(:error_after(operations), optional: true)
-    result = run_command("{plain} --round 200 --sheet 1000x500 {paper}")
+    result = run_command("{thin} --round 200 --sheet 1000x500 {paper}")
     set_disk_fault(:ok)
     new_pieces = piece_titles().count(title => title.contains("Ø200"))
     expect new_pieces == 0 or new_pieces == piece_titles().size
@@ -463,30 +423,24 @@ test "a failing disk never leaves pieces of two jobs" with scenarios {
   })
 }
 
-fn saved_files() -> List<Text?> {
-  ["piece-1", "piece-2", "piece-3", "piece-4", "view"].map(name => read_file("out/{name}.svg"))
-}
-
-fn saved_files_and_tiles() -> List<Text?> { saved_files() + [read_file("out/tiles.html")] }
-
 test "a kill or a power cut leaves whole drawings of just one job" with scenarios {
-  small = "{plain} --round 200 --sheet 1000x500 --tolerance 9 {each("", "--paper A3")}"
+  small = "{thin} --round 200 --sheet 1000x500 --tolerance 9 {each("", "--paper A3")}"
   with_tool(() => {
     expect run_command(small).exit_code == 0
-    wanted = saved_files_and_tiles()
-    expect run_command("{plain} --sheet 500x450 --tolerance 9 --paper A3").exit_code == 0
-    earlier = saved_files_and_tiles()
+    wanted = saved_files()
+    expect run_command("{thin} --sheet 500x450 --tolerance 9 --paper A3").exit_code == 0
+    earlier = saved_files()
 
     exit_code = simulate(() => run_command(small).exit_code)
     power_loss()
-    left = saved_files_and_tiles()
+    left = saved_files()
     expect [earlier, wanted].any(
       files => [0, 1, 2, 3, 4, 5].all(i => left[i] is none or left[i] == files[i])
     )
     if exit_code == 0 { expect left == wanted }
 
     expect run_command(small).exit_code == 0
-    expect saved_files_and_tiles() == wanted
+    expect saved_files() == wanted
   })
 }
 
@@ -495,20 +449,16 @@ test "a job removes the hidden drawing that a killed run left" with scenarios {
   with_tool(() => {
     write_file(leftover, "<svg>piece 3 of 4</svg>")
     write_file("out/.piece-3.svg.swp", "keep")
-    expect run_command(plain).exit_code == 0
+    expect run_command(thin).exit_code == 0
     expect read_file(leftover) is none
     expect read_file("out/.piece-3.svg.swp") == "keep"
   })
 }
 
-fn all_in_folder() -> List<Text> {
-  main_host().edit_disk(disk => disk.files.keys()).filter(path => path.contains("out/")).sorted()
-}
-
 test "however a run ends, the next leaves only its own files" with scenarios {
   with_tool(() => {
-    _ = simulate(() => run_command("{plain} --sheet 500x450 --tolerance 9 --paper A3").exit_code)
-    expect run_command("{plain} --round 200 --tolerance 9").exit_code == 0
+    _ = simulate(() => run_command("{thin} --sheet 500x450 --tolerance 9 --paper A3").exit_code)
+    expect run_command("{thin} --round 200 --tolerance 9").exit_code == 0
     power_loss()
     expect all_in_folder() == ["out/piece-1.svg", "out/view.svg"]
   })
@@ -516,13 +466,7 @@ test "however a run ends, the next leaves only its own files" with scenarios {
 
 test "two jobs at once in one folder act as if one ran after the other" with scenarios {
   paper = each("", "--paper A3")
-  with_tool(() => check_concurrent("{plain} --sheet 1000x500 {paper}", "{plain} --round 200"))
-}
-
-const hood = "{plain} --offset 120,-45 --tilt 20 --toward back"
-
-fn hood_job() -> Job {
-  Job { ..skewed_job(), toward: Heading { degrees: 90.0 }, thickness: 0.8 }
+  with_tool(() => check_concurrent("{thin} --sheet 1000x500 {paper}", "{thin} --round 200"))
 }
 
 // Returns the seam letters on each panel that has this side's name.
@@ -538,7 +482,7 @@ fn letters_on(drawing: Str, name: Str) -> List<Text> {
 
 test "a seam at the back halves the back, and leaves the front whole" with scenarios {
   with_tool(() => {
-    result = run_command("{plain} --seam back")
+    result = run_command("{thin} --seam back")
     expect result.exit_code == 0
     expect result.stdout == """
       400x300 to Ø250, height 300, 0.8 mm metal
@@ -550,8 +494,7 @@ test "a seam at the back halves the back, and leaves the front whole" with scena
     [drawing] = saved_drawings() else panic("expected one piece")
     expect letters_on(drawing, "BACK") == ["A", "A"]
     expect letters_on(drawing, "FRONT") == [""]
-    job = Job { ..plain_job(), thickness: 0.8 }
-    inspect(job, saved_drawings(), split(job, :back).pieces)
+    inspect(thin_job(), saved_drawings(), split(thin_job(), :back).pieces)
   })
 }
 
@@ -591,7 +534,7 @@ test "the tiles follow the seam" with scenarios {
 
 test "the seam that's asked for needn't be A" with scenarios {
   with_tool(() => {
-    result = run_command("{hood} --sheet 1000x600 --seam left")
+    result = run_command("{halved_hood} --seam left")
     expect result.exit_code == 0
     expect result.stdout == """
       400x300 to Ø250, height 300, offset 120,-45, tilt 20° toward back, 0.8 mm metal
@@ -612,25 +555,18 @@ test "the seam that's asked for needn't be A" with scenarios {
 
 test "asking for a seam that's there anyway changes nothing" with scenarios {
   with_tool(() => {
-    result = run_command("{hood} --sheet 1000x600 --seam back")
+    result = run_command("{halved_hood} --seam back")
     expect result.exit_code == 0
-    expect result.stdout == """
-      400x300 to Ø250, height 300, offset 120,-45, tilt 20° toward back, 0.8 mm metal
-      2 pieces for a 1000x600 sheet
-        piece-1.svg  700.1x394.5, 29 bends, from A (front) to B (back, lap)
-        piece-2.svg  601.5x496.3, 29 bends, from B (back) to A (front, lap)
-        view.svg     the finished adapter
-
-      """
-    files = saved_files_and_tiles()
-    expect run_command("{hood} --sheet 1000x600") == result
-    expect saved_files_and_tiles() == files
+    expect result.stdout == halved_hood_summary
+    files = saved_files()
+    expect run_command(halved_hood) == result
+    expect saved_files() == files
   })
 }
 
 test "a seam changes neither four pieces, nor the refusal of a smaller sheet" with scenarios {
   with_tool(() => {
-    result = run_command("{plain} --sheet 500x450 --seam left")
+    result = run_command("{thin} --sheet 500x450 --seam left")
     expect result.exit_code == 0
     expect result.stdout == """
       400x300 to Ø250, height 300, 0.8 mm metal
@@ -642,21 +578,21 @@ test "a seam changes neither four pieces, nor the refusal of a smaller sheet" wi
         view.svg     the finished adapter
 
       """
-    files = saved_files_and_tiles()
-    expect run_command("{plain} --sheet 500x450") == result
-    expect saved_files_and_tiles() == files
+    files = saved_files()
+    expect run_command("{thin} --sheet 500x450") == result
+    expect saved_files() == files
 
-    refused = run_command("{plain} --sheet 300x300 --seam left")
+    refused = run_command("{thin} --sheet 300x300 --seam left")
     expect refused.exit_code == 1 and refused.stdout == "" and refused.stderr.contains("387x357")
-    expect run_command("{plain} --sheet 300x300") == refused
-    expect saved_files_and_tiles() == files
+    expect run_command("{thin} --sheet 300x300") == refused
+    expect saved_files() == files
   })
 }
 
 test "a seam has to be a side's name" with scenarios {
   value = each(" 90", " 0", " -90", " Front", " LEFT", " fr", " top", " left,right", "=", "")
   with_tool(() => {
-    result = run_command("{plain} --seam{value}")
+    result = run_command("{thin} --seam{value}")
     expect result.exit_code == 2 and result.stdout == "" and result.stderr.contains("--seam")
     expect all_in_folder() == []
   })
@@ -667,13 +603,13 @@ test "a seam that would take more pieces stays where it was, and the summary say
   (sheet, side, count) = each(("1000x800", "left", "1 piece"), ("700x430", "front", "2 pieces"))
   with_tool(() => {
     without = run_command("{hood} --sheet {sheet}")
-    files = saved_files_and_tiles()
+    files = saved_files()
     result = run_command("{hood} --sheet {sheet} --seam {side}")
     expect result.exit_code == 0 and result.stderr == ""
     expect result.stdout
       == without.stdout
         + "note: no seam is on the {side}, since with one there it can't be made in {count} for this sheet\n"
-    expect saved_files_and_tiles() == files
+    expect saved_files() == files
   })
 }
 
@@ -694,8 +630,8 @@ const large =
 // The large job's pattern takes 301 tiles, but 300 if it's cut at the front, and 311 at the left.
 test "a job that's refused without a seam is refused in the same words with one" with scenarios {
   (command, words) = each(
-    ("{plain} --height 60 --tilt 30", "comes down"),
-    ("{plain} --round 80 --height 150 --round-collar 60", "overlaps"),
+    ("{thin} --height 60 --tilt 30", "comes down"),
+    ("{thin} --round 80 --height 150 --round-collar 60", "overlaps"),
     ("{hood} --sheet 300x300", "too small"),
     ("{large} --paper 205x205", "301 tiles"),
   )
@@ -754,9 +690,9 @@ test "the sheet isn't blamed for a seam that would make a piece overlap" with sc
       note: no seam is on the front, since with one there a piece would overlap itself
 
       """
-    files = saved_files_and_tiles()
+    files = saved_files()
     expect run_command(command).exit_code == 0
-    expect saved_files_and_tiles() == files
+    expect saved_files() == files
   })
 }
 
@@ -819,11 +755,10 @@ test "four pieces get a lap each, even if it only fits at their from ends" with 
   })
 }
 
-const roomy = "--rect 400x300 --round 250 --height 300 --thickness 0.8 --sheet 3000x1500"
-
 test "a folder that ends in /. is made, and gets the drawings" with scenarios {
+  options = "{thin_options} --sheet 3000x1500"
   with_tool(() => {
-    result = run_command("out/. {roomy}")
+    result = run_command("out/. {options}")
     expect result.exit_code == 0
     expect result.stdout == """
       400x300 to Ø250, height 300, 0.8 mm metal
@@ -833,9 +768,9 @@ test "a folder that ends in /. is made, and gets the drawings" with scenarios {
 
       """
     expect all_in_folder() == ["out/piece-1.svg", "out/view.svg"]
-    files = saved_files_and_tiles()
-    expect run_command("out {roomy}") == result
-    expect saved_files_and_tiles() == files
+    files = saved_files()
+    expect run_command("out {options}") == result
+    expect saved_files() == files
   })
 }
 
@@ -843,7 +778,7 @@ test "a folder gets the drawings however it's spelled" with scenarios {
   (start, folder) = each(("out", "out/"), ("./out", "out/"), ("a/./b.", "a/b./"), (".", ""))
   ending = each("", "/", "/.", "/./", "//.", "/./.", "/.//.", "/././.")
   with_tool(() => {
-    expect run_command("{start}{ending} {roomy} --tolerance 9").exit_code == 0
+    expect run_command("{start}{ending} {thin_options} --tolerance 9").exit_code == 0
     expect read_file("{folder}piece-1.svg") is not none
       and read_file("{folder}view.svg") is not none
   })
@@ -852,9 +787,9 @@ test "a folder gets the drawings however it's spelled" with scenarios {
 test "the root may end in /. too" with scenarios {
   folder = each("/.", "//.", "/./.")
   with_tool(() => {
-    result = run_command("{folder} {roomy}")
+    result = run_command("{folder} {thin_options}")
     expect result.exit_code == 0 and read_file("/view.svg") is not none
-    expect run_command("/ {roomy}") == result
+    expect run_command("/ {thin_options}") == result
   })
 }
 
@@ -862,25 +797,28 @@ test "a folder that can't be made is refused in the same words with /. after it"
   (folder, ending) = (each("taken", "taken/below"), each("/.", "/./."))
   with_tool(() => {
     write_file("taken", "keep")
-    refused = run_command("{folder} {roomy}")
+    refused = run_command("{folder} {thin_options}")
     expect refused.exit_code == 3 and refused.stderr.contains(folder)
-    expect run_command("{folder}{ending} {roomy}") == refused
+    expect run_command("{folder}{ending} {thin_options}") == refused
   })
 }
 
 test "two jobs take turns in a folder that they spell differently" with scenarios {
   (first, second) = each(("out/.", "out"), ("out", "out/./."))
   with_tool(() => {
-    check_concurrent("{first} {roomy} --sheet 1000x500", "{second} {roomy} --round 200")
+    check_concurrent(
+      "{first} {thin_options} --sheet 1000x500",
+      "{second} {thin_options} --round 200",
+    )
 
     // Runs that were refused would pass that too.
-    for folder in [first, second] { expect run_command("{folder} {roomy}").exit_code == 0 }
+    for folder in [first, second] { expect run_command("{folder} {thin_options}").exit_code == 0 }
   })
 }
 
 test "corners of 90° get six tabs each, however loose the tolerance" with scenarios {
   with_tool(() => {
-    result = run_command("{plain} --tolerance 3")
+    result = run_command("{thin} --tolerance 3")
     expect result.exit_code == 0
     expect result.stdout == """
       400x300 to Ø250, height 300, 0.8 mm metal

@@ -2,6 +2,7 @@
 import ./job { Job }
 import ./measures { Heading, Offset, Rectangle }
 
+// Its metal is 1 mm thick, so that its sizes are easy to work out by hand.
 pub fn plain_job() -> Job {
   Job {
     rect: Rectangle { width: 400.0, depth: 300.0 },
@@ -20,6 +21,13 @@ pub fn skewed_job() -> Job {
     tilt: 20.0,
     toward: Heading { degrees: 60.0 },
   }
+}
+
+// These two are in 0.8 mm metal, as the command lines in commands.tests are.
+pub fn thin_job() -> Job { Job { ..plain_job(), thickness: 0.8 } }
+
+pub fn hood_job() -> Job {
+  Job { ..skewed_job(), toward: Heading { degrees: 90.0 }, thickness: 0.8 }
 }
 
 // Generated floats are mostly absurd sizes. These bytes make jobs of the sizes that a shop sees,

@@ -1,7 +1,7 @@
 import ./measures { Offset, Rectangle }
 import ./pattern { Pattern }
 import ./printout { between }
-import ./samples { Dials, plain_job }
+import ./samples { Dials, plain_job, thin_job }
 import ./seams { Joint, Plan }
 import ./split { split }
 import ./surface { Surface }
@@ -46,7 +46,7 @@ fn printed_sheet(job: Job, pieces: [Piece]) -> Rectangle {
 }
 
 test "an offcut of the size that's printed makes the adapter in one piece" {
-  job = Job { ..plain_job(), thickness: 0.8 }
+  job = thin_job()
   expect split(job).pieces.size == 1
   expect split(Job { ..job, sheet: printed_sheet(job, split(job).pieces) }).pieces.size == 1
 }

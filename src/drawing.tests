@@ -1,12 +1,11 @@
 // These tests do what a worker would: they cut along the outline, fold, and measure the result.
-import math { pi }
 import ./geometry { Solid }
-import ./inspection { inspect, is_side_name }
+import ./inspection { inspect, is_side_name, proposed_solids }
 import ./measures { Heading, Length, Offset, Rectangle, Tilt }
 import ./pattern { Pattern }
 import ./polygon { Bounds, crosses_itself }
 import ./printout {
-  Label, Printout, between, group, is_inside, number_between, read_outline, read_point,
+  Label, Printout, between, group, is_inside, number_between, read_outline, read_table,
 }
 import ./samples { Dials, hood_job, plain_job, skewed_job, thin_job }
 import ./seams { Plan }
@@ -62,11 +61,7 @@ fn aligned(points: [Solid], anchors: [Int]) -> List<Solid> {
 
 // Returns how far the worst point of a folded outline is from its place on the adapter.
 fn worst_miss(pattern: Pattern, folded: [Solid]) -> F64 {
-  points = pattern.faces().flat_map(face => face.points)
-  wanted = pattern.outline.map(flat => {
-    (points.first_where(point => point.flat == flat) else panic("a stray point")).solid
-  })
-
+  wanted = proposed_solids(pattern)
   anchors = pattern.body.faces[0].points.map(point => {
     pattern.outline.find(point.flat) else panic("an inner point")
   })
@@ -101,39 +96,22 @@ test "any piece folds into its part of the adapter" (dials: Dials, plan: Plan) {
   }
 }
 
-fn Crease.distance_to(self, point: Flat) -> F64 {
-  line = @to - @from
-  (
-    @from + line * ((point - @from).dot(line) / line.length_squared()).clamp(0.0, 1.0) - point
-  ).length()
-}
-
 // Each bend's way comes from the style of its line, and its angle from the label beside it, or
 // from the table if that's only a number.
 fn read_creases(drawing: Str) -> List<Crease> {
-  var lines = List<Crease>()
-  for (id, way) in [("bend-up", 1.0), ("bend-down", -1.0), ("marks", 0.0)] {
-    for line in group(drawing, id) {
-      lines.push(Crease {
-        from: read_point(between(line, `x1="`, `" x2`), `" y1="`),
-        to: read_point(between(line, `x2="`, `"/>`), `" y2="`),
-        angle: way,
-      })
-    }
-  }
-
-  entries = Map.of(group(drawing, "bends"), entry => (between(entry, ">", ":"), entry))
-  group(drawing, "angles").map(shown => {
-    center = read_point(between(shown, "translate(", ")"), " ")
-    label = entries.get(between(shown, ">", "<")) else shown
-    line = lines.min_by(line => line.distance_to(center)) else panic("there are no lines")
-    if label.contains("·") {
-      rounding = if between(label, ">", ":").starts_with("T") { 0.102 } else { 0.052 }
-      expect number_between(label, "· ", "<").is_near((line.to - line.from).length(), rounding)
+  printout = Printout.read(drawing)
+  entries = Map.of(read_table(drawing), entry => (between(entry.text, "", ":"), entry.text))
+  printout.labels.filter(label => label.layer == "angles").map(shown => {
+    text = entries.get(shown.text) else shown.text
+    line = printout.lines.min_by(line => printout.distance(line, shown.center))
+      else panic("there are no lines")
+    (from, to) = (printout.outline[line.from], printout.outline[line.to])
+    if text.contains("·") {
+      rounding = if text.starts_with("T") { 0.102 } else { 0.052 }
+      expect number_between(text, "· ", "<").is_near((to - from).length(), rounding)
     }
 
-    word = if line.angle > 0.0 { ": UP " } else if line.angle < 0.0 { ": DOWN " } else { ": " }
-    Crease { ..line, angle: line.angle * number_between(label, word, "°") * pi / 180.0 }
+    Crease { from, to, angle: line.degrees_in(text).to_radians() }
   })
 }
 
@@ -192,7 +170,7 @@ test "a drawing is full size, fits the sheet, and has every length right" (dials
   }
 }
 
-fn draw_all(job: Job, pieces: [Piece]) -> List<Text> {
+pub fn draw_all(job: Job, pieces: [Piece]) -> List<Text> {
   List.filled_by(pieces.size, i => draw_piece(job, pieces[i], i + 1, pieces.size).xml())
 }
 

@@ -6,6 +6,7 @@
 import math { tau }
 import ./geometry { Flat, Solid }
 import ./job { Job }
+import ./pattern { Pattern }
 import ./piece { Piece }
 import ./polygon { Bounds }
 import ./printout {
@@ -25,7 +26,7 @@ pub fn inspect(job: Job, drawings: [Text], pieces: [Piece], speck_size: F64 = 0.
   var panels = List<Panel>()
   for i, drawing in drawings {
     printout = Printout.read(drawing, speck_size)
-    solids = proposed_solids(pieces[i])
+    solids = proposed_solids(pieces[i].pattern)
     expect printout.outline.size == solids.size
     own = printout.panels.map(corners => Panel.of(i + 1, printout, corners, solids, adapter))
     expect own.count(panel => panel.texts("names").has("piece {i + 1} of {pieces.size}")) == 1
@@ -53,9 +54,10 @@ pub fn inspect(job: Job, drawings: [Text], pieces: [Piece], speck_size: F64 = 0.
   check_flaps(job, adapter, panels)
 }
 
-fn proposed_solids(piece: Piece) -> List<Solid> {
-  points = piece.pattern.faces().flat_map(face => face.points)
-  piece.pattern.outline.map(flat => {
+// Returns where the program says that each point of the outline ends up.
+pub fn proposed_solids(pattern: Pattern) -> List<Solid> {
+  points = pattern.faces().flat_map(face => face.points)
+  pattern.outline.map(flat => {
     (points.first_where(point => point.flat == flat) else panic("a stray point")).solid
   })
 }
@@ -362,12 +364,7 @@ fn check_bends(
 
     at = numbered.find_where(pair => pair.1 == line) else panic("a line wasn't counted")
     entry = entries[at]
-    marked = match line.layer {
-      "bend-up" => number_between(entry, ": UP ", "°")
-      "bend-down" => -number_between(entry, ": DOWN ", "°")
-      else => number_between(entry, ": ", "°")
-    }
-
+    marked = line.degrees_in(entry)
     expect (marked == 0.0) == (line.layer == "marks")
     is_in_body = one.role is :body and other.role is :body
     expect marked.is_near(degrees, if is_in_body { 0.0101 } else { 0.0051 })

@@ -1,4 +1,4 @@
-import ./drawing { draw_piece }
+import ./drawing { draw_all }
 import ./measures { Heading, Offset, Rectangle }
 import ./page_inspection { best_turn, ink_in, inspect_pages, read_pages, texts_in, tile_group }
 import ./paper { Paper }
@@ -8,7 +8,7 @@ import ./split { split }
 
 fn inspect_on(job: Job, paper: Paper) {
   pieces = split(job).pieces catch _ { return }
-  drawings = List.filled_by(pieces.size, i => draw_piece(job, pieces[i], i + 1, pieces.size).xml())
+  drawings = draw_all(job, pieces)
   tiling = Tiling.choose(pieces.map(piece => outline_on_page(piece)), paper) catch excess {
     expect excess.count == best_turn(drawings, paper.short, paper.long).1 and excess.count > 300
     return

@@ -1,11 +1,7 @@
 import ./measures { Rectangle, Side }
 import ./printout { area }
-import ./samples { Dials, plain_job }
+import ./samples { Dials, one_piece, plain_job }
 import ./seams { Plan }
-
-fn one_piece(job: Job) -> Pattern {
-  Pattern(job, Surface(job), Plan { front: :lap_on_end }.spans()[0])
-}
 
 fn Pattern.flaps_of(self, kind: FaceKind) -> List<Flap> {
   @flaps.filter(flap => flap.face.kind == kind)

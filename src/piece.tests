@@ -1,11 +1,5 @@
-import ./samples { plain_job }
 import ./job { Job }
-import ./seams { Plan }
-import ./surface { Surface }
-
-fn one_piece(job: Job) -> Pattern {
-  Pattern(job, Surface(job), Plan { front: :lap_on_end }.spans()[0])
-}
+import ./samples { one_piece, plain_job }
 
 test "a pattern is refused if the sheet is a micron too small, either way" {
   pattern = one_piece(plain_job())

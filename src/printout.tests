@@ -29,6 +29,15 @@ pub fn read_outline(drawing: Str) -> List<Flat> {
 // A line across the piece, between two points of its outline. `layer` is the id of its group.
 pub data Line { from: Int, to: Int, layer: Text }
 
+// Reads the line's angle from its label or its entry, whose direction has to match its style.
+pub fn Line.degrees_in(self, text: Str) -> F64 {
+  match @layer {
+    "bend-up" => number_between(text, ": UP ", "°")
+    "bend-down" => -number_between(text, ": DOWN ", "°")
+    else => number_between(text, ": ", "°")
+  }
+}
+
 pub data Label { text: Text, center: Flat, along: Flat, size: F64, layer: Text }
 
 // Returns the corners of the ink, by the width of a digit and the height of a capital in Helvetica.

@@ -1,6 +1,9 @@
 // Jobs for the tests of every module.
 import ./job { Job }
 import ./measures { Heading, Offset, Rectangle }
+import ./pattern { Pattern }
+import ./seams { Plan }
+import ./surface { Surface }
 
 // Its metal is 1 mm thick, so that its sizes are easy to work out by hand.
 pub fn plain_job() -> Job {
@@ -28,6 +31,11 @@ pub fn thin_job() -> Job { Job { ..plain_job(), thickness: 0.8 } }
 
 pub fn hood_job() -> Job {
   Job { ..skewed_job(), toward: Heading { degrees: 90.0 }, thickness: 0.8 }
+}
+
+// Returns the whole adapter with one seam at the front, whether or not that fits the sheet.
+pub fn one_piece(job: Job) -> Pattern {
+  Pattern(job, Surface(job), Plan { front: :lap_on_end }.spans()[0])
 }
 
 // Generated floats are mostly absurd sizes. These bytes make jobs of the sizes that a shop sees,

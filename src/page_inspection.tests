@@ -3,7 +3,7 @@
 import ./clipping { cells_with_area }
 import ./geometry { Flat, direction }
 import ./polygon { Bounds }
-import ./printout { Label, between, group, number_between, read_outline, read_table }
+import ./printout { Ink, Label, between, group, number_between, read_outline, read_table }
 
 const drawing_error = 0.002
 
@@ -213,32 +213,16 @@ fn check_rings(guide: Str, tiles: [Tile], outline: [Flat], map: (F64, Flat)) {
   }
 }
 
-// Some text or a shape that isn't in a tile's window. A shape has no text and no size.
-pub data Ink { text: Text = "", size: F64 = 0.0, bounds: Bounds }
-
-// Text takes a whole line of type, at the width of a digit in DejaVu Sans, a wide font. A label is
-// centered, and any other text starts at its point.
+// A label is centered on its place, and turned. Any other text is level.
 fn Ink.read(element: Str) -> Ink {
   if not element.starts_with("<text ") { return Ink { bounds: Bounds.of(corners_of(element)) } }
-  text = between(element, ">", "<").replace("&#39;", "'")
-  size = number_between(element, `font-size="`, `"`)
-  width = 0.636 * size * F64(text.char_count())
-  corners = [Flat { x: 0.0, y: -0.93 * size }, Flat { x: width, y: 0.24 * size }]
-  if not element.contains("transform") {
-    return Ink {
-      text,
-      size,
-      bounds: Bounds.of(corners.map(corner => corner + point_in(element, "x", "y"))),
-    }
-  }
+  level = Ink.of_text(element)
+  if not element.contains("transform") { return level }
 
   (center, along) = label_place(element)
-  start = Flat { x: -width / 2.0, y: number_between(element, ` y="`, `"`) }
-  Ink {
-    text,
-    size,
-    bounds: Bounds.of(corners.map(corner => center + (start + corner).rotate(along))),
-  }
+  half_width = Flat { x: level.bounds.size().x / 2.0, y: 0.0 }
+  corners = level.bounds.corners().map(corner => center + (corner - half_width).rotate(along))
+  Ink { ..level, bounds: Bounds.of(corners) }
 }
 
 pub fn ink_in(page: Str, class: Str) -> List<Ink> {

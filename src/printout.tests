@@ -88,17 +88,19 @@ pub fn Printout.read(drawing: Str, speck_size: F64 = 0.0) -> Printout {
   Printout { panels: divide(outline, lines), outline, lines, labels, specks }
 }
 
-// Text that isn't on the pattern. Its bounds are on the page, where y runs down.
-pub data Caption { text: Text, size: F64, bounds: Bounds }
+// Some text or a shape that isn't part of the pattern. Its bounds are on the page, where y runs
+// down. A shape has no text and no size.
+pub data Ink { text: Text = "", size: F64 = 0.0, bounds: Bounds }
 
-// The bounds hold a whole line of type, at the width of a digit in DejaVu Sans, a wide font.
-fn Caption.read(element: Str, origin: Flat, inherited_size: F64?) -> Caption {
-  text = between(element, ">", "<")
+// Measures level text that starts at its point. It takes a whole line of type, at the width of a
+// digit in DejaVu Sans, a wide font.
+pub fn Ink.of_text(element: Str, origin: Flat = Flat.zero(), inherited_size: F64? = none) -> Ink {
+  text = between(element, ">", "<").replace("&#39;", "'")
   size = attribute(element, "font-size") else inherited_size else panic("{text} has no size")
   start = origin + Flat { x: attribute(element, "x") else 0.0, y: attribute(element, "y") else 0.0 }
   low = start - Flat { x: 0.0, y: 0.93 } * size
   high = start + Flat { x: 0.636 * F64(text.char_count()), y: 0.24 } * size
-  Caption { text, size, bounds: Bounds { low, high } }
+  Ink { text, size, bounds: Bounds { low, high } }
 }
 
 fn attribute(element: Str, name: Str) -> F64? {
@@ -107,8 +109,8 @@ fn attribute(element: Str, name: Str) -> F64? {
 }
 
 // Returns the table's entries as they're read, down each column.
-pub fn read_table(drawing: Str) -> List<Caption> {
-  entries = group(drawing, "bends").map(element => Caption.read(element, Flat.zero(), none))
+pub fn read_table(drawing: Str) -> List<Ink> {
+  entries = group(drawing, "bends").map(element => Ink.of_text(element))
   entries.sorted_by(entry => (entry.bounds.low.x, entry.bounds.low.y))
 }
 
@@ -120,7 +122,7 @@ pub fn read_footer(drawing: Str) -> List<Bounds> {
   var parts = List<Bounds>()
   for line in group(drawing, "footer") {
     text = between(line, "<text", "</text>")
-    parts.push(Caption.read(text, origin, attribute(tag, "font-size")).bounds)
+    parts.push(Ink.of_text(text, origin, attribute(tag, "font-size")).bounds)
     if line.contains("<path") { parts.push(path_bounds(between(line, `d="M`, `"`), origin)) }
   }
 

@@ -277,8 +277,9 @@ test "a number alone uses the room that its whole label lacked" {
   expect tabs.all(label => not label.text.contains(":") and label.size >= 4.0)
 }
 
-// The sizes are those that these tabs' labels had as a bare 0°.
-test "an unbent tab's number is as large as its angle was, unless it would leave the tab" {
+// On the 5 mm tab, a bare 0° has room for a size of 4.167. On the 8 mm one it has room for 6, at
+// which T36 is too long.
+test "an unbent tab's number is as large as its bare angle would be, unless it would leave the tab" {
   roomy = Job {
     ..plain_job(),
     rect: Rectangle { width: 250.0, depth: 150.0 },
@@ -333,8 +334,8 @@ test "numbers stay by their lines on slanted slivers" {
   inspect(job, draw_all(job, pieces), pieces)
 }
 
-// The sizes are those that these labels had before they were numbered.
-test "a bend's number alone is no smaller than its label was" {
+// The sizes are those that these bends' angles and lengths would have room for, with no number.
+test "a bend's number alone is no smaller than the rest of its label would be" {
   narrow = Job {
     ..plain_job(),
     rect: Rectangle { width: 500.0, depth: 300.0 },

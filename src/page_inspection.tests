@@ -1,5 +1,5 @@
-// Checks the pages of tiles.html against the pieces' own drawings. It works from the ticket's
-// figures and the saved text alone, so don't call the program's geometry.
+// Checks the pages of tiles.html against the pieces' own drawings. It works from the sizes in
+// NOTES.md and the saved text alone, so don't call the program's geometry.
 import ./clipping { cells_with_area }
 import ./geometry { Flat, direction }
 import ./polygon { Bounds }

@@ -41,7 +41,7 @@ pub fn best_turn(drawings: [Text], short: F64, long: F64) -> (Flat, Int) {
 
 pub fn inspect_pages(html: Str, drawings: [Text], short: F64, long: F64) {
   (size, _) = best_turn(drawings, short, long)
-  expect html.contains("@page \{ size: {size.x}mm {size.y}mm; margin: 0 }")
+  check_print_style(html, size)
   expect not ["href", "src=", "url(", "<script", "scale(", "matrix("].any(
     word => html.contains(word)
   )
@@ -84,6 +84,16 @@ pub fn inspect_pages(html: Str, drawings: [Text], short: F64, long: F64) {
   }
 
   expect next == pages.size
+}
+
+// Each page is printed in a box that hides whatever is beyond it. The box has to be smaller than
+// the paper, so that it can't spill over, but may only trim the 7 mm that have no ink.
+fn check_print_style(html: Str, size: Flat) {
+  expect html.contains("@page \{ size: {size.x}mm {size.y}mm; margin: 0 }")
+  box = between(html, "\nsection \{", "}")
+  trimmed_right = size.x - number_between(box, " width: ", "mm")
+  trimmed_below = size.y - number_between(box, " height: ", "mm")
+  expect 0.0 < trimmed_right <= 7.0 and 0.0 < trimmed_below <= 7.0
 }
 
 // Returns a guide's entries as they're read, down each column of each page.

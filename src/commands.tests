@@ -19,6 +19,10 @@ pub const halved_hood_summary = """
 
   """
 
+// On paper of about 205 mm, this is close to the limit of 300 tiles.
+pub const large =
+  "out --rect 2000x1500 --round 1000 --height 1200 --offset 500,200 --thickness 1 --sheet 9000x9000"
+
 fn saved_pieces() -> List<Text?> { List.filled_by(4, i => read_file("out/piece-{i + 1}.svg")) }
 
 // These two have a place for each file that a run may save, which is none if the file is missing.
@@ -37,6 +41,8 @@ pub fn saved_tiles() -> Text { read_file("out/tiles.html") else panic("there are
 pub fn all_in_folder() -> List<Text> {
   main_host().edit_disk(disk => disk.files.keys()).filter(path => path.contains("out/")).sorted()
 }
+
+pub fn has_folder() -> Bool { main_host().edit_disk(disk => disk.folders.has("out")) }
 
 // Returns names such as T1, T2 and T3.
 pub fn numbers(prefix: Str, count: Int) -> List<Text> {

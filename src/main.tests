@@ -1,7 +1,9 @@
 // These tests run the real main on a simulated machine, and check its options, its summary and its
 // refusals. Those of saving, seams, tables and tiles are in the files whose names begin with main_.
 import server/scenarios { run_command }
-import ./commands { all_in_folder, halved_hood, halved_hood_summary, saved_drawings, thin }
+import ./commands {
+  all_in_folder, halved_hood, halved_hood_summary, has_folder, saved_drawings, thin,
+}
 import ./inspection { inspect }
 import ./measures { Heading, Offset, Rectangle }
 import ./samples { skewed_job }
@@ -115,6 +117,15 @@ test "a wrong measurement is refused by name" with scenarios {
   with_tool(() => {
     result = run_command("{thin} {option} {value}")
     expect result.exit_code == 2 and result.stdout == "" and result.stderr.contains(option)
+  })
+}
+
+test "a missing measurement is refused by name, and no folder is made" with scenarios {
+  with_tool(() => {
+    result = run_command("out --rect 400x300 --round 250 --height 300 --sheet 2000x1000")
+    expect result.exit_code == 2 and result.stdout == "" and result.stderr.contains("--thickness")
+    expect not has_folder()
+    expect run_command(thin).exit_code == 0 and has_folder()
   })
 }
 

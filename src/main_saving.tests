@@ -130,6 +130,15 @@ test "the root may end in /. too" with scenarios {
   })
 }
 
+test "a file that has the folder's name is left alone" with scenarios {
+  with_tool(() => {
+    write_file("out", "keep")
+    result = run_command(thin)
+    expect result.exit_code == 3 and result.stdout == "" and result.stderr.contains("folder")
+    expect read_file("out") == "keep"
+  })
+}
+
 test "a folder that can't be made is refused in the same words with /. after it" with scenarios {
   (folder, ending) = (each("taken", "taken/below"), each("/.", "/./."))
   with_tool(() => {

@@ -1,26 +1,33 @@
 // Runs main, and checks where the seams and their laps go, with and without --seam.
 import server/scenarios { read_file, run_command }
 import ./commands {
-  all_in_folder, halved_hood, halved_hood_summary, hood, saved_drawings, saved_files, saved_tiles,
-  thin,
+  all_in_folder, halved_hood, halved_hood_summary, hood, large, saved_drawings, saved_files,
+  saved_tiles, thin,
 }
+import ./geometry { Flat }
 import ./inspection { inspect }
 import ./job { Job }
 import ./main { with_tool }
 import ./measures { Rectangle, Side }
 import ./page_inspection { inspect_pages }
-import ./printout { Printout, is_inside }
+import ./printout { Printout, is_inside, read_table }
 import ./samples { hood_job, thin_job }
 import ./split { split }
+
+// Returns the corners of each panel that has this label.
+fn panels_with(printout: Printout, text: Str) -> List<List<Flat>> {
+  panels = printout.panels.map(corners => corners.map(i => printout.outline[i]))
+  panels.filter(panel => {
+    printout.labels.any(label => label.text == text and is_inside(label.center, panel))
+  })
+}
 
 // Returns the seam letters on each panel that has this side's name.
 fn letters_on(drawing: Str, name: Str) -> List<Text> {
   printout = Printout.read(drawing)
-  printout.panels.filter_map(corners => {
-    panel = corners.map(i => printout.outline[i])
-    labels = printout.labels.filter(label => is_inside(label.center, panel))
-    if not labels.any(label => label.text == name) { return none }
-    labels.filter(label => label.layer == "letters").map(label => label.text).join("")
+  letters = printout.labels.filter(label => label.layer == "letters")
+  panels_with(printout, name).map(panel => {
+    letters.filter(label => is_inside(label.center, panel)).map(label => label.text).join("")
   })
 }
 
@@ -101,8 +108,17 @@ test "a seam that needs uneven pieces gets them, with no note" with scenarios {
   with_tool(() => {
     expect run_command("{hood} --sheet 1100x440").stdout.contains("from A (right) to B (left, lap)")
     result = run_command("{hood} --sheet 1100x440 --seam back")
-    expect result.stdout.contains("from A (back) to B (left, lap)")
-    expect not result.stdout.contains("note")
+    expect result.exit_code == 0
+    expect result.stdout == """
+      400x300 to Ø250, height 300, offset 120,-45, tilt 20° toward back, 0.8 mm metal
+      2 pieces for a 1100x440 sheet
+        piece-1.svg  457.8x325.4, 16 bends, from A (back) to B (left, lap)
+        piece-2.svg  1037.4x395.7, 42 bends, from B (left) to A (back, lap)
+        view.svg     the finished adapter
+
+      """
+    tables = saved_drawings().map(drawing => read_table(drawing))
+    expect tables.map(entries => entries.count(entry => entry.text.starts_with("T"))) == [15, 39]
     job = Job { ..hood_job(), sheet: Rectangle { width: 1100.0, depth: 440.0 } }
     inspect(job, saved_drawings(), split(job, :back).pieces)
   })
@@ -188,9 +204,6 @@ test "a seam has to be a side's name" with scenarios {
   })
 }
 
-const large =
-  "out --rect 2000x1500 --round 1000 --height 1200 --offset 500,200 --thickness 1 --sheet 9000x9000"
-
 // The large job's pattern takes 301 tiles, but 300 if it's cut at the front, and 311 at the left.
 test "a job that's refused without a seam is refused in the same words with one" with scenarios {
   (command, words) = each(
@@ -252,5 +265,27 @@ test "four pieces get a lap each, even if it only fits at their from ends" with 
 
       """
     expect saved_drawings().map(drawing => drawing.count(">LAP<")) == [1, 1, 1, 1]
+  })
+}
+
+test "a lap with too little room is a triangle, and the summary says so" with scenarios {
+  shape = "--rect 80x60 --round 315 --height 200 --rect-collar 150 --lap 50"
+  with_tool(() => {
+    result = run_command("out {shape} --thickness 0.6 --sheet 2000x1000")
+    expect result.exit_code == 0
+    expect result.stdout == """
+      80x60 to Ø315, height 200, 0.6 mm metal
+      2 pieces for a 2000x1000 sheet
+        piece-1.svg  366.2x354.3, 32 bends, from A (right) to B (left, lap)
+        piece-2.svg  366.2x354.3, 32 bends, from B (left) to A (right, lap)
+        view.svg     the finished adapter
+      note: no sheet would allow fewer pieces, since one would overlap itself
+      note: a lap has room for only 26.8 of its 50 mm, and comes to a point
+      note: a rectangular collar has room for only 73.73 of its 150 mm, and comes to a point
+
+      """
+    for drawing in saved_drawings() {
+      expect panels_with(Printout.read(drawing), "LAP").map(panel => panel.size) == [3]
+    }
   })
 }

@@ -41,6 +41,22 @@ test "a bend with no room for its label is read from the table" with scenarios {
   })
 }
 
+test "the table is whole for a duct that leans between two sides" with scenarios {
+  with_tool(() => {
+    shape = "--rect 500x350 --round 315 --height 350 --offset -60,40 --tilt -15 --toward 30"
+    result = run_command("out {shape} --thickness 0.7 --sheet 2000x1000")
+    expect result.exit_code == 0
+    expect result.stdout == """
+      500x350 to Ø315, height 350, offset -60,40, tilt -15° toward 30, 0.7 mm metal
+      1 piece for a 2000x1000 sheet
+        piece-1.svg  1427.3x659.3, 64 bends, from A (left) to A (left, lap)
+        view.svg     the finished adapter
+
+      """
+    expect_table(saved_drawings()[0], (64, 5, 60), [])
+  })
+}
+
 test "each piece numbers its own bends, from its first seam" with scenarios {
   with_tool(() => {
     result = run_command("{halved_hood} --toward 90")

@@ -1,8 +1,8 @@
 // Runs main with --paper, and checks the tiles that it saves or refuses.
 import server/scenarios { run_command }
 import ./commands {
-  all_in_folder, halved_hood, halved_hood_summary, numbers, saved_drawings, saved_files, saved_svgs,
-  saved_tiles, thin,
+  all_in_folder, halved_hood, halved_hood_summary, large, numbers, saved_drawings, saved_files,
+  saved_svgs, saved_tiles, thin,
 }
 import ./main { with_tool }
 import ./page_inspection {
@@ -150,6 +150,37 @@ test "a long table goes on over pages, and a job with too many tiles leaves it a
     expect refused.exit_code == 1 and refused.stdout == ""
     expect refused.stderr.contains("328 tiles") and refused.stderr.contains("use larger paper")
     expect saved_files() == before
+  })
+}
+
+test "four pieces get six tiles each, and refused jobs leave them alone" with scenarios {
+  with_tool(() => {
+    shape = "--rect 600x400 --round 315 --height 400"
+    result = run_command("out {shape} --thickness 0.8 --sheet 600x550 --paper A4")
+    expect result.exit_code == 0
+    expect result.stdout == """
+      600x400 to Ø315, height 400, 0.8 mm metal
+      4 pieces for a 600x550 sheet
+        piece-1.svg  511.3x481.9, 16 bends, from A (front) to B (right, lap)
+        piece-2.svg  511.3x493.8, 16 bends, from B (right) to C (back, lap)
+        piece-3.svg  511.3x481.9, 16 bends, from C (back) to D (left, lap)
+        piece-4.svg  511.3x493.8, 16 bends, from D (left) to A (front, lap)
+        view.svg     the finished adapter
+        tiles.html   24 tiles on A4 paper, landscape
+
+      """
+    for number in 1..=4 { expect tiles_of_piece(number) == 6 }
+    inspect_pages(saved_tiles(), saved_drawings(), 210.0, 297.0)
+
+    before = saved_files()
+    for (command, words) in [
+      ("{thin} --rect 800x400 --tilt 45", "leans"),
+      ("{large} --paper 205x205 --seam front", "301 tiles"),
+    ] {
+      refused = run_command(command)
+      expect refused.exit_code == 1 and refused.stdout == "" and refused.stderr.contains(words)
+      expect saved_files() == before
+    }
   })
 }
 

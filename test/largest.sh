@@ -57,7 +57,7 @@ grep -q "tiles.html   $(grep -c '>piece 1, row ' out/tiles.html) tiles" summary
 grep '^<text x=.* · ' out/piece-1.svg | cut -d '>' -f 2 > table
 grep '^<text x=.* · ' out/tiles.html | cut -d '>' -f 2 | cmp - table
 
-# With a seam and paper, the search is made twice, and the usual pattern's tiles are still refused.
+# With a seam, it's refused for its tiles in the same words.
 code=0
 "$PROGRAM" refused --rect 60000x60000 --round 100000 --height 30000 --thickness 1 \
   --sheet 100000x100000 --tolerance 0.01 --paper 200x200 --seam left 2> seam_error || code=$?

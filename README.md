@@ -58,8 +58,8 @@ Four pieces have a seam on every side anyway. Letters and pieces still count fro
 seam needn't be A.
 
 **The option never adds pieces.** If a seam on your side would take more, you get the usual pattern
-and a note. If it names the sheet, a larger one would help. With `--sheet 1000x800 --seam left`, the job
-above ends with:
+and a note. If it names the sheet, a larger one would help. With `--sheet 1000x800 --seam left`, the
+first example ends with:
 
     note: no seam is on the left, since with one there it can't be made in 1 piece for this sheet
 
@@ -128,9 +128,9 @@ The *usual* plan is the one that you get without `--seam`.
 ### The three rules of SPEC.md
 | Rule | Where it stands | What's only tested |
 |-|-|-|
-| Every line matches its length on the finished piece, within the tolerance. | This is **checked on every run**, and isn't proved. Each edge and diagonal of each triangle, collar and lap is within 0.001 mm of its length on the program's model of the adapter. | The model is the adapter that you asked for, its round opening is within the tolerance, and the SVG has those lengths. |
-| The adapter is split into two or four only when fewer pieces won't fit the sheet. | This is **proved** of the plan. You get the fewest pieces of any plan that fits: one, two or four. | No other angle on the sheet would fit a piece, and two edges are rightly judged to cross. |
-| Each seam has exactly one lap and two matching letters. | This is **proved** of the plan. Each seam has one lap, and a letter of its own on both edges. | The drawings have those laps and letters, on the right edges. |
+| Every line matches its length on the finished piece, within the tolerance. | This is **checked on every run**, and isn't proved. Each edge and diagonal of each triangle, collar and lap is within 0.001 mm of its length on the program's model of the adapter. | Only tests show that the model is the adapter that you asked for, that its round opening is within the tolerance, and that the SVG has those lengths. |
+| The adapter is split into two or four only when fewer pieces won't fit the sheet. | This is **proved** of the plan. You get the fewest pieces of any plan that fits: one, two or four. | Only tests show that no other angle on the sheet would do better, and that two edges are rightly judged to cross. |
+| Each seam has exactly one lap and two matching letters. | This is **proved** of the plan. Each seam has one lap, and a letter of its own on both edges. | Only tests show that the drawings have those laps and letters, on the right edges. |
 
 ### Also proved
 These are rules about what the program chooses and saves. No proof looks inside a drawing or a message.
@@ -155,7 +155,7 @@ These are rules about what the program chooses and saves. No proof looks inside 
 - No drawing is written until the folder has been locked, and the earlier drawings and tiles removed.
 
 ### Only tested
-Everything else is only tested, including these rules.
+Tests check the following rules, but nothing proves them.
 
 **The choice of plan**
 - The plan that's preferred among those with the fewest pieces is the one that NOTES.md describes.
@@ -188,7 +188,7 @@ A script also checks that Chromium prints each page on one piece of paper of the
 - The options are read as this page says, and openings that would collide are refused.
 - The summary, its notes, the refusals' words and the view are right.
 - The files have the right names, and a folder whose path ends in `/.` is found.
-- Every refusal leaves the folder alone.
+- A job that's refused for its options or its openings leaves the folder alone too.
 - The lock is held to the end, and the folder never holds drawings or tiles of two jobs, even if the
   disk or the power fails, the run is killed, or two runs share it.
 
